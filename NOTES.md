@@ -1,0 +1,21 @@
+# Notes
+
+## Open questions about the spec
+- **Can cells be negative?** The spec says both "integer array" and "whole numbers". They can, so
+  lowering a total may take a cell below zero, and that isn't a reason to refuse it.
+- **What is "in proportion" when the unlocked cells add up to zero?** There is no proportion, so the
+  write is refused, and the caller can ask again for an even spread.
+- **What is "in proportion" when their signs differ?** Each cell is scaled by the same factor, so
+  raising the total of 30 and -10 from 20 to 40 gives 60 and -20.
+- **Is "any mix of groups and single positions" one name for each axis?** It's taken that way, so
+  Q1 with Green tea is a subtotal, but January plus Q3 isn't.
+- **Do the "other totals that changed" include the one that was written?** They don't.
+
+## Rules that must always hold
+1. Every subtotal is the exact sum of its cells.
+2. A total that I wrote reads back exactly, and no cell outside it has moved.
+3. A locked cell never changes.
+4. A write is refused only if the unlocked cells can't absorb it, and then nothing changes.
+5. Each cell gets its share to within one unit. Leftover units go to the largest remainders, and
+   between equal remainders to the earlier position.
+6. A write tells me of every cell and every other total that changed, and of nothing else.
