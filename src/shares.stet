@@ -1,0 +1,143 @@
+// Divides a whole number into whole shares, by the largest remainder method.
+
+must only panic explicitly
+
+// No two Ints are this far apart, so no cell could absorb a larger share.
+const max_share: i128 = 0x1_0000_0000_0000_0000
+
+pub type ShareProblem = weights_add_up_to_zero | share_too_large
+
+// Divides an amount in proportion to the weights. A negative amount is divided as the positive one
+// would be, so that taking units away favors the same positions as handing them out.
+pub fn divide(amount: i128, weights: [Int]) -> List<i128> fails ShareProblem {
+  require amount > i128.min_value()
+  claim if succeeds { result.size == weights.size and result.sum() == amount }
+  claim if succeeds { is_fair(amount, weights, result) }
+  claim (fails :weights_add_up_to_zero) == (weights.sum() == 0)
+
+  whole = weights.sum(weight => i128(weight))
+  if whole == 0 { fail :weights_add_up_to_zero }
+
+  // Negating every weight changes no proportion.
+  parts = weights.map(weight => if whole < 0 { -i128(weight) } else { i128(weight) })
+  shares = largest_remainder(amount.abs(), parts, whole.abs())
+  if amount < 0 { shares.map(share => -share) } else { shares }
+}
+
+// Each share is less than a unit from the exact one. And if one was rounded up while another
+// wasn't, it had the larger remainder, or an equal one and the earlier position.
+pub spec fn is_fair(amount: Int, weights: [Int], shares: [Int]) -> Bool {
+  unit = weights.sum().abs()
+  shares.size == weights.size and every i in 0..shares.size {
+    raised = excess(amount, weights[i], weights.sum(), shares[i])
+    -unit < raised < unit and every j in 0..shares.size {
+      lowered = excess(amount, weights[j], weights.sum(), shares[j])
+      if raised > 0 and lowered <= 0 { goes_first(unit - raised, i, -lowered, j) }
+    }
+  }
+}
+
+// How far a share goes past the exact one, in the amount's direction, times the size of `whole`.
+spec fn excess(amount: Int, weight: Int, whole: Int, share: Int) -> Int {
+  past = share * whole - amount * weight
+  if (amount < 0) == (whole < 0) { past } else { -past }
+}
+
+spec fn goes_first(remainder: Int, at: Int, other_remainder: Int, other_at: Int) -> Bool {
+  remainder > other_remainder or (remainder == other_remainder and at < other_at)
+}
+
+fn largest_remainder(amount: i128, parts: [i128], whole: i128) -> List<i128> fails ShareProblem {
+  require whole > 0
+  proved require whole == parts.sum() and amount >= 0
+  claim if succeeds { result.size == parts.size and result.sum() == amount }
+  claim if succeeds {
+    every share in result { -max_share <= share <= max_share + 1 }
+  }
+
+  claim if succeeds { is_fair(amount, parts, result) }
+  claim if fails { fails :share_too_large }
+
+  var shares = List<i128>(), remainders = List<i128>()
+  for at, part in parts {
+    invariant shares.size == at and remainders.size == at
+    invariant shares.sum() * whole + remainders.sum() == amount * parts[..at].sum()
+    invariant every i in 0..at { shares[i] * whole + remainders[i] == amount * parts[i] }
+    invariant every share in shares { -max_share <= share <= max_share }
+    invariant every remainder in remainders { 0 <= remainder < whole }
+    invariant 0 <= remainders.sum() <= remainders.count(remainder => remainder > 0) * whole
+
+    (share, remainder) = exact_share(amount, part, whole)
+    shares.push(share)
+    remainders.push(remainder)
+  }
+
+  prove (amount - shares.sum()) * whole == remainders.sum()
+  prove 0 <= amount - shares.sum() <= remainders.count(remainder => remainder > 0)
+  leftover = amount - shares.sum()
+  spec floors = shares
+  hand_out(Int(leftover), remainders, edit shares)
+  prove every i in 0..parts.size {
+    excess(amount, parts[i], whole, shares[i])
+      == if shares[i] > floors[i] { whole - remainders[i] } else { -remainders[i] }
+  }
+
+  shares
+}
+
+// Returns `amount * part / whole` rounded down, and its remainder.
+fn exact_share(amount: i128, part: i128, whole: i128) -> (i128, i128) fails ShareProblem {
+  require whole > 0
+  claim if succeeds {
+    result.0 * whole + result.1 == amount * part and 0 <= result.1 < whole
+  }
+
+  claim if succeeds { -max_share <= result.0 <= max_share }
+  claim if fails { fails :share_too_large }
+  tested claim if fails { is_too_large(amount, part, whole) }
+
+  share = amount.mul_div(part, whole, :floor) else fail :share_too_large
+  if not (-max_share <= share <= max_share) { fail :share_too_large }
+  (share, difference_of_products(amount, part, share, whole))
+}
+
+// Wrapping gives the exact answer whenever that fits, even if the products don't.
+fn difference_of_products(a: i128, b: i128, c: i128, d: i128) -> i128 {
+  claim if 0 <= a * b - c * d <= i128.max_value() { result == a * b - c * d }
+
+  a *% b -% c *% d
+}
+
+// Adds a unit to each of the shares with the largest remainders.
+fn hand_out(units: Int, remainders: [i128], edit shares: List<i128>) {
+  proved require shares.size == remainders.size
+  proved require 0 <= units <= remainders.count(remainder => remainder > 0)
+  proved require every share in shares { share <= max_share }
+  claim shares.size == remainders.size and shares.sum() == (old shares).sum() + units
+  claim every i in 0..shares.size {
+    shares[i] == (old shares)[i] or (shares[i] == (old shares)[i] + 1 and remainders[i] > 0)
+  }
+
+  claim every i in 0..shares.size {
+    every j in 0..shares.size {
+      if shares[i] > (old shares)[i] and shares[j] == (old shares)[j] {
+        goes_first(remainders[i], i, remainders[j], j)
+      }
+    }
+  }
+
+  order = remainders.sorted_indexes((a, b) => a > b)
+  for rank in 0..units {
+    invariant shares.size == remainders.size and shares.sum() == (old shares).sum() + rank
+    invariant every k in 0..order.size {
+      shares[order[k]] == (old shares)[order[k]] + Int(k < rank)
+    }
+
+    shares[order[rank]] += 1
+  }
+}
+
+// Whether the exact share is more than any cell could absorb.
+spec fn is_too_large(amount: Int, weight: Int, whole: Int) -> Bool {
+  (amount * weight).abs() > max_share * whole.abs()
+}
