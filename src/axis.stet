@@ -1,0 +1,175 @@
+// An axis is a row of positions, such as months, and the groups that they're nested in, such as
+// quarters. Both kinds are its members.
+
+must only panic explicitly
+
+// A position, or a group with all that's inside it. It's flattened as it's built, so no depth of
+// nesting needs recursion. Each group comes after the groups inside it.
+pub type Member { positions: List<Text>, groups: List<Group> }
+  claim every group in @groups { group.first <= group.end <= @positions.size }
+
+// A group holds the positions in `first..end`.
+type Group { name: Text, first: Size, end: Size }
+
+pub fn Member.position(name: Str) -> Member { Member { positions: [name], groups: [] } }
+
+// A group may hold any mix of positions and other groups, or nothing yet.
+pub fn Member.group(name: Str, members: [Member]) -> Member {
+  var positions = List<Text>(), groups = List<Group>()
+  for member in members {
+    start = positions.size
+    positions.extend(member.positions)
+    for inner in member.groups {
+      groups.push(Group { name: inner.name, first: start + inner.first, end: start + inner.end })
+    }
+  }
+
+  groups.push(Group { name, first: 0, end: positions.size })
+  Member { positions, groups }
+}
+
+// A group that holds only positions.
+pub fn Member.group_of(name: Str, positions: [Text]) -> Member {
+  Member.group(name, positions.map(position => Member.position(position)))
+}
+
+pub type AxisError = no_positions | duplicate_name(Text)
+
+AxisError is Shown {
+  fn text(self) -> Text {
+    match self {
+      :no_positions => "an axis needs at least one position"
+      :duplicate_name(name) => "the name \"{name}\" is used twice on one axis"
+    }
+  }
+}
+
+// Members are numbered with the positions first, so a position's number is also its place.
+pub type Axis {
+  // The name of the group that holds the whole axis.
+  pub readonly name: Text,
+  members: List<Group>,
+  numbers: Map<Text, Size>,
+  // For each position, the members that include it.
+  over: List<List<Int>>,
+}
+  claim 1 <= @over.size <= @members.size
+  claim every member in @members { member.first <= member.end <= @over.size }
+  claim every name, number in @numbers { number < @members.size and @members[number].name == name }
+  claim every position in 0..@over.size { lists_members_over(@over[position], @members, position) }
+
+// `name` stands for the whole axis, as a group of all the members.
+pub fn Axis.new(name: Str, members: [Member]) -> Axis fails AxisError {
+  whole = Member.group(name, members)
+  if whole.positions.is_empty() { fail :no_positions }
+
+  singles = List.filled_by(whole.positions.size, at => Group {
+    name: whole.positions[at],
+    first: at,
+    end: at + 1,
+  })
+
+  all = singles + whole.groups
+  Axis {
+    name,
+    numbers: number_names(all),
+    over: members_over_each(singles.size, all),
+    members: all,
+  }
+}
+
+fn number_names(members: [Group]) -> Map<Text, Size> fails AxisError {
+  claim if succeeds {
+    every name, number in result { number < members.size and members[number].name == name }
+  }
+
+  var numbers = Map<Text, Size>()
+  for number, member in members {
+    if numbers.put(member.name, number) is not none { fail :duplicate_name(member.name) }
+  }
+
+  numbers
+}
+
+fn members_over_each(position_count: Size, members: [Group]) -> List<List<Int>> {
+  proved require every member in members { member.first <= member.end <= position_count }
+  claim result.size == position_count
+  claim every position in 0..result.size { lists_members_over(result[position], members, position) }
+
+  var over = List.filled(position_count, List<Int>())
+  for number, member in members {
+    invariant over.size == position_count
+    invariant every p in 0..over.size { lists_members_over(over[p], members[..number], p) }
+
+    for position in member.first..member.end {
+      invariant over.size == position_count
+      invariant every p in 0..over.size {
+        lists_members_over(over[p], members[..if p < position { number + 1 } else { number }], p)
+      }
+
+      over[position].push(number)
+    }
+  }
+
+  over
+}
+
+internal fn Axis.position_count(self) -> Size { @over.size }
+
+internal fn Axis.member_count(self) -> Size { @members.size }
+
+internal fn Axis.find(self, name: Str) -> Size? {
+  claim if result is some(member) { member < @member_count() and @name_of(member) == name }
+
+  @numbers.get(name)
+}
+
+internal fn Axis.name_of(self, member: Size) -> Str {
+  require member < @member_count()
+
+  @members[member].name
+}
+
+// Returns the positions that a member includes, in order.
+internal fn Axis.positions_in(self, member: Size) -> List<Int> {
+  require member < @member_count()
+  claim is_ascending_below(result, @position_count())
+  claim every position: Int { result.has(position) == @includes(member, position) }
+
+  Group { first, end, .. } = @members[member]
+  positions = List.filled_by(end - first, at => first + at)
+  prove every position in first..end { positions[position - first] == position }
+  positions
+}
+
+// Returns the position itself, and then the groups that it's in.
+internal fn Axis.members_over(self, position: Size) -> [Int] {
+  require position < @position_count()
+  claim is_ascending_below(result, @member_count())
+  claim every member: Int { result.has(member) == @includes(member, position) }
+
+  @over[position]
+}
+
+internal spec fn Axis.includes(self, member: Int, position: Int) -> Bool {
+  claim if result {
+    0 <= member < @member_count() and 0 <= position < @position_count()
+  }
+
+  holds(@members, member, position)
+}
+
+internal spec fn is_ascending_below(numbers: [Int], limit: Int) -> Bool {
+  every j in 0..numbers.size {
+    0 <= numbers[j] < limit and every i in 0..j { numbers[i] < numbers[j] }
+  }
+}
+
+spec fn holds(members: [Group], member: Int, position: Int) -> Bool {
+  0 <= member < members.size and members[member].first <= position < members[member].end
+}
+
+spec fn lists_members_over(numbers: [Int], members: [Group], position: Int) -> Bool {
+  is_ascending_below(numbers, members.size)
+    and every member in 0..members.size { numbers.has(member) == holds(members, member, position) }
+}
