@@ -1,0 +1,133 @@
+// Numbers the cells and the subtotals that some axes make.
+//
+// A cell has one position on each axis, and a subtotal has one member on each, so every cell is
+// also a subtotal. Each kind is numbered from 0 like the digits of a number, with the last axis
+// changing fastest.
+
+must only panic explicitly
+
+import ./axis { Axis, is_ascending_below }
+
+// This is the most items that a list can have.
+const max_subtotals = 1 << 48
+
+// Returns the number of cells and of subtotals, or none if no list could hold that many.
+pub fn measure(axes: [Axis]) -> (Size, Size)? {
+  claim (result is not none) == fits(axes)
+  claim if result is some((cells, subtotals)) {
+    cells == cell_count(axes) and subtotals == subtotal_count(axes)
+  }
+
+  var cells: Size = 1, subtotals: Size = 1
+  for at, axis in axes {
+    invariant cells == cell_count(axes[..at]) and subtotals == subtotal_count(axes[..at])
+    invariant subtotals <= max_subtotals
+
+    if i128(subtotals) * axis.member_count() > max_subtotals {
+      proof more_axes_make_more_subtotals(axes, at + 1)
+      return none
+    }
+
+    prove cell_count(axes[..at + 1]) <= subtotal_count(axes[..at + 1])
+    cells *= axis.position_count()
+    subtotals *= axis.member_count()
+  }
+
+  (cells, subtotals)
+}
+
+// Returns the cells that a subtotal adds up, in order of position.
+pub fn cells_under(axes: [Axis], subtotal: Int) -> List<Int> {
+  proved require fits(axes) and 0 <= subtotal < subtotal_count(axes)
+  claim is_ascending_below(result, cell_count(axes))
+  claim every cell: Int { result.has(cell) == covers(axes, subtotal, cell) }
+  claim terminates
+
+  axis = axes.last() else return [0]
+  // allow(deep-input): a grid that fits has at most 48 axes, since each has two members or more.
+  outer = cells_under(axes[..axes.size - 1], subtotal / axis.member_count())
+  combine(outer, axis.positions_in(subtotal % axis.member_count()), axis.position_count())
+}
+
+// Returns the subtotals that a cell counts toward.
+pub fn subtotals_over(axes: [Axis], cell: Int) -> List<Int> {
+  proved require fits(axes) and 0 <= cell < cell_count(axes)
+  claim is_ascending_below(result, subtotal_count(axes))
+  claim every subtotal: Int { result.has(subtotal) == covers(axes, subtotal, cell) }
+  claim terminates
+
+  axis = axes.last() else return [0]
+  // allow(deep-input): a grid that fits has at most 48 axes.
+  outer = subtotals_over(axes[..axes.size - 1], cell / axis.position_count())
+  combine(outer, axis.members_over(cell % axis.position_count()), axis.member_count())
+}
+
+// Follows each of the outer numbers with each of the digits.
+fn combine(outer: [Int], digits: [Int], base: Size) -> List<Int> {
+  proved require base > 0 and is_ascending_below(digits, base)
+  proved require is_ascending_below(outer, max_subtotals / base)
+  claim is_ascending_below(result, max_subtotals)
+  claim every n: Int {
+    result.has(n) == (n >= 0 and outer.has(n / base) and digits.has(n % base))
+  }
+
+  var numbers = List<Int>()
+  for i, high in outer {
+    invariant is_ascending_below(numbers, max_subtotals)
+    invariant every n: Int {
+      numbers.has(n) == (n >= 0 and outer[..i].has(n / base) and digits.has(n % base))
+    }
+
+    for j, digit in digits {
+      invariant is_ascending_below(numbers, max_subtotals)
+      invariant every n: Int {
+        numbers.has(n)
+          == (n >= 0
+            and ((outer[..i].has(n / base) and digits.has(n % base))
+              or (n / base == high and digits[..j].has(n % base))))
+      }
+
+      numbers.push(high * base + digit)
+    }
+  }
+
+  numbers
+}
+
+// A subtotal covers a cell if, on every axis, its member includes the cell's position.
+pub spec fn covers(axes: [Axis], subtotal: Int, cell: Int) -> Bool {
+  claim if result {
+    0 <= subtotal < subtotal_count(axes) and 0 <= cell < cell_count(axes)
+  }
+
+  axis = axes.last() else return subtotal == 0 and cell == 0
+  members = axis.member_count()
+  positions = axis.position_count()
+  subtotal >= 0
+    and cell >= 0
+    and axis.includes(subtotal % members, cell % positions)
+    and covers(axes[..axes.size - 1], subtotal / members, cell / positions)
+}
+
+pub spec fn cell_count(axes: [Axis]) -> Int {
+  claim 1 <= result <= subtotal_count(axes)
+
+  axis = axes.last() else return 1
+  cell_count(axes[..axes.size - 1]) * axis.position_count()
+}
+
+pub spec fn subtotal_count(axes: [Axis]) -> Int {
+  claim result >= 1
+
+  axis = axes.last() else return 1
+  subtotal_count(axes[..axes.size - 1]) * axis.member_count()
+}
+
+pub spec fn fits(axes: [Axis]) -> Bool { subtotal_count(axes) <= max_subtotals }
+
+proof fn more_axes_make_more_subtotals(axes: [Axis], count: Int) {
+  require 0 <= count <= axes.size
+  claim subtotal_count(axes[..count]) <= subtotal_count(axes)
+
+  if count < axes.size { more_axes_make_more_subtotals(axes[..axes.size - 1], count) }
+}

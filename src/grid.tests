@@ -1,0 +1,28 @@
+import ./axis { Member }
+
+// Its members are a (0), b (1) and the whole axis (2).
+fn pair() -> Axis {
+  Axis.new("all", [Member.position("a"), Member.position("b")])
+}
+
+test "a grid has a cell for each mix of positions, and a subtotal for each mix of members" {
+  expect measure([pair(), pair(), pair()]) == (8, 27)
+  expect measure([]) == (1, 1)
+}
+
+test "a grid with more subtotals than a list can hold has no size" {
+  expect measure(List.filled(30, pair())) is not none
+  expect measure(List.filled(each(31, 100), pair())) is none
+}
+
+test "the last axis changes fastest" {
+  axes = [pair(), pair()]
+  expect cells_under(axes, 1 * 3 + 0) == [2]
+  expect cells_under(axes, 1 * 3 + 2) == [2, 3]
+  expect cells_under(axes, 2 * 3 + 1) == [1, 3]
+  expect cells_under(axes, 2 * 3 + 2) == [0, 1, 2, 3]
+}
+
+test "a cell counts toward itself, its row, its column and the grand total" {
+  expect subtotals_over([pair(), pair()], 2) == [3, 5, 6, 8]
+}
