@@ -44,6 +44,7 @@ pub fn cells_under(axes: [Axis], subtotal: Int) -> List<Int> {
   claim terminates
 
   axis = axes.last() else return [0]
+
   // allow(deep-input): a grid that fits has at most 48 axes, since each has two members or more.
   outer = cells_under(axes[..axes.size - 1], subtotal / axis.member_count())
   combine(outer, axis.positions_in(subtotal % axis.member_count()), axis.position_count())
@@ -57,6 +58,7 @@ pub fn subtotals_over(axes: [Axis], cell: Int) -> List<Int> {
   claim terminates
 
   axis = axes.last() else return [0]
+
   // allow(deep-input): a grid that fits has at most 48 axes.
   outer = subtotals_over(axes[..axes.size - 1], cell / axis.position_count())
   combine(outer, axis.members_over(cell % axis.position_count()), axis.member_count())

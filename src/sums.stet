@@ -1,0 +1,114 @@
+// Holds the cells, and keeps every subtotal beside them so that reading one needs no adding up.
+
+must only panic explicitly
+
+import ./axis { Axis, is_ascending_below }
+import ./grid
+
+// No list of Ints adds up to more than this, so a subtotal always fits in an i128.
+const max_sum: i128 = 0x8000_0000_0000_0000_0000_0000_0000
+
+pub type Sums {
+  pub readonly axes: List<Axis>,
+  pub readonly cells: List<Int>,
+  pub readonly subtotals: List<i128>,
+}
+  claim grid.fits(@axes)
+  claim @cells.size == grid.cell_count(@axes) and @subtotals.size == grid.subtotal_count(@axes)
+  claim every subtotal in @subtotals { -max_sum <= subtotal <= max_sum }
+  // Every subtotal is the exact sum of its cells.
+  claim every subtotal in 0..@subtotals.size {
+    @subtotals[subtotal] == sum_under(@axes, @cells, subtotal)
+  }
+
+// Returns none if the axes make too many subtotals.
+pub fn Sums.zeros(axes: [Axis]) -> Sums? {
+  claim (result is not none) == grid.fits(axes)
+  claim if result is some(sums) {
+    identical(sums.axes, axes) and sums.cells.all(value => value == 0)
+  }
+
+  (cell_count, subtotal_count) = try grid.measure(axes)
+  Sums { axes, cells: List.filled(cell_count, 0), subtotals: List.filled(subtotal_count, i128(0)) }
+}
+
+pub fn Sums.set(edit self, cell: Int, value: Int) {
+  proved require 0 <= cell < @cells.size
+  claim identical(@axes, old @axes) and @cells == (old @cells).with_item_at(cell, value)
+  claim every subtotal in 0..@subtotals.size {
+    @subtotals[subtotal]
+      == (old @subtotals)[subtotal]
+        + if grid.covers(@axes, subtotal, cell) { value - (old @cells)[cell] } else { 0 }
+  }
+
+  step = i128(value) - @cells[cell]
+  if step == 0 { return }
+
+  prove every subtotal in 0..@subtotals.size {
+    sum_under(@axes, @cells.with_item_at(cell, value), subtotal)
+      == @subtotals[subtotal] + if grid.covers(@axes, subtotal, cell) { step } else { 0 }
+  } by {
+    one_cell_changes(@axes, @cells, subtotal, cell, value)
+  }
+
+  @cells[cell] = value
+  add_to_each(edit @subtotals, grid.subtotals_over(@axes, cell), step)
+  prove every subtotal in 0..@subtotals.size { -max_sum <= @subtotals[subtotal] <= max_sum } by {
+    sums_are_bounded(@axes, @cells, subtotal)
+  }
+}
+
+fn add_to_each(edit subtotals: List<i128>, chosen: [Int], step: i128) {
+  proved require is_ascending_below(chosen, subtotals.size)
+  proved require -max_sum <= step <= max_sum
+    and every subtotal in subtotals { -max_sum <= subtotal <= max_sum }
+  claim subtotals.size == old subtotals.size
+  claim every i in 0..subtotals.size {
+    subtotals[i] == (old subtotals)[i] + if chosen.has(i) { step } else { 0 }
+  }
+
+  for at, subtotal in chosen {
+    invariant subtotals.size == old subtotals.size
+    invariant every i in 0..subtotals.size {
+      subtotals[i] == (old subtotals)[i] + if chosen[..at].has(i) { step } else { 0 }
+    }
+
+    subtotals[subtotal] += step
+  }
+}
+
+// The sum of the cells that a subtotal covers.
+pub spec fn sum_under(axes: [Axis], cells: [Int], subtotal: Int) -> Int {
+  range_list(0, cells.size).sum(cell => contribution(axes, cells, subtotal, cell))
+}
+
+spec fn contribution(axes: [Axis], cells: [Int], subtotal: Int, cell: Int) -> Int {
+  if 0 <= cell < cells.size and grid.covers(axes, subtotal, cell) { cells[cell] } else { 0 }
+}
+
+proof fn one_cell_changes(axes: [Axis], cells: [Int], subtotal: Int, cell: Int, value: Int) {
+  require 0 <= cell < cells.size
+  claim sum_under(axes, cells.with_item_at(cell, value), subtotal)
+    == sum_under(axes, cells, subtotal)
+      + if grid.covers(axes, subtotal, cell) { value - cells[cell] } else { 0 }
+
+  after = cells.with_item_at(cell, value)
+  sum_differs_at(
+    range_list(0, cells.size),
+    cell,
+    c => contribution(axes, cells, subtotal, c),
+    c => contribution(axes, after, subtotal, c),
+  )
+}
+
+proof fn sums_are_bounded(axes: [Axis], cells: [Int], subtotal: Int) {
+  require cells.size <= 1 << 48, every value in cells { -(1 << 63) <= value <= 1 << 63 }
+  claim -max_sum <= sum_under(axes, cells, subtotal) <= max_sum
+
+  sum_bounds(
+    range_list(0, cells.size),
+    cell => contribution(axes, cells, subtotal, cell),
+    -(1 << 63),
+    1 << 63,
+  )
+}
