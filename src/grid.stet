@@ -127,7 +127,7 @@ pub spec fn subtotal_count(axes: [Axis]) -> Int {
 
 pub spec fn fits(axes: [Axis]) -> Bool { subtotal_count(axes) <= max_subtotals }
 
-proof fn more_axes_make_more_subtotals(axes: [Axis], count: Int) {
+pub proof fn more_axes_make_more_subtotals(axes: [Axis], count: Int) {
   require 0 <= count <= axes.size
   claim subtotal_count(axes[..count]) <= subtotal_count(axes)
 

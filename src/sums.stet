@@ -32,7 +32,22 @@ pub fn Sums.zeros(axes: [Axis]) -> Sums? {
   Sums { axes, cells: List.filled(cell_count, 0), subtotals: List.filled(subtotal_count, i128(0)) }
 }
 
-pub fn Sums.set(edit self, cell: Int, value: Int) {
+pub fn Sums.set_each(edit self, cells: [Int], values: [Int]) {
+  proved require is_ascending_below(cells, @cells.size) and values.size == cells.size
+  claim identical(@axes, old @axes)
+  claim every i, cell in cells { @cells[cell] == values[i] }
+  claim every cell in 0..@cells.size { cells.has(cell) or @cells[cell] == (old @cells)[cell] }
+
+  for at, cell in cells {
+    invariant identical(@axes, old @axes)
+    invariant every i in 0..at { @cells[cells[i]] == values[i] }
+    invariant every c in 0..@cells.size { cells[..at].has(c) or @cells[c] == (old @cells)[c] }
+
+    @set(cell, values[at])
+  }
+}
+
+fn Sums.set(edit self, cell: Int, value: Int) {
   proved require 0 <= cell < @cells.size
   claim identical(@axes, old @axes) and @cells == (old @cells).with_item_at(cell, value)
   claim every subtotal in 0..@subtotals.size {

@@ -1,0 +1,48 @@
+// An address names a subtotal, by one member's name for each axis.
+
+must only panic explicitly
+
+import ./axis { Axis }
+import ./grid
+
+pub type AddressError = wrong_length(given: Size, axes: Size) | unknown_name(name: Text, axis: Text)
+
+AddressError is Shown {
+  fn text(self) -> Text {
+    match self {
+      :wrong_length(given, axes) =>
+        "an address needs one name for each axis, which is {axes} and not {given}"
+      :unknown_name(name, axis) => "there is no \"{name}\" on the axis \"{axis}\""
+    }
+  }
+}
+
+// Returns the number of the subtotal that an address names.
+pub fn locate(axes: [Axis], address: [Text]) -> Int fails AddressError {
+  proved require grid.fits(axes)
+  claim if succeeds {
+    0 <= result < grid.subtotal_count(axes) and is_named(axes, result, address)
+  }
+
+  if address.size != axes.size { fail :wrong_length(address.size, axes.size) }
+
+  var subtotal = 0
+  for at, axis in axes {
+    invariant 0 <= subtotal < grid.subtotal_count(axes[..at])
+    invariant is_named(axes[..at], subtotal, address[..at])
+
+    member = axis.find(address[at]) else fail :unknown_name(address[at], axis.name)
+    proof grid.more_axes_make_more_subtotals(axes, at + 1)
+    subtotal = subtotal * axis.member_count() + member
+  }
+
+  subtotal
+}
+
+pub spec fn is_named(axes: [Axis], subtotal: Int, address: [Text]) -> Bool {
+  axis = axes.last() else return subtotal == 0 and address.size == 0
+  name = address.last() else return false
+  subtotal >= 0
+    and axis.name_of(subtotal % axis.member_count()) == name
+    and is_named(axes[..axes.size - 1], subtotal / axis.member_count(), address[..address.size - 1])
+}

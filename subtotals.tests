@@ -1,0 +1,65 @@
+fn months() -> Axis {
+  Axis.new("Half", [
+    Member.group_of("Q1", ["Jan", "Feb", "Mar"]),
+    Member.group_of("Q2", ["Apr", "May", "Jun"]),
+  ])
+}
+
+fn products() -> Axis {
+  Axis.new("All", [Member.group_of("Tea", ["Green", "Black"]), Member.position("Coffee")])
+}
+
+// Q1 has these cells, and Q2 is empty.
+//        Green  Black  Coffee
+//   Jan     10     20       5
+//   Feb     10     30       5
+//   Mar     10     20      10
+fn plan() -> Table {
+  var table = Table.new([months(), products()])
+  table.fill(["Q1", "All"], [10, 20, 5, 10, 30, 5, 10, 20, 10])
+  table
+}
+
+test "any mix of groups and positions addresses a total" {
+  table = plan()
+  expect table.total(["Feb", "Black"]) == 30
+  expect table.total(["Feb", "Tea"]) == 40
+  expect table.total(["Q1", "Coffee"]) == 20
+  expect table.total(["Q1", "Tea"]) == 100
+  expect table.total(["Q2", "All"]) == 0
+  expect table.total(["Half", "All"]) == 120
+}
+
+test "cells come in order of position, with the last axis changing fastest" {
+  expect plan().cells(["Q1", "Tea"]) == [10, 20, 10, 30, 10, 20]
+  expect plan().cells(["Half", "Coffee"]) == [5, 5, 10, 0, 0, 0]
+}
+
+test "an address needs a known name for each axis, in order" {
+  expect plan().total(["Q1"]) fails :wrong_length(1, 2)
+  expect plan().total(["Q1", "Tea", "Tea"]) fails :wrong_length(3, 2)
+  expect plan().total(["Q1", "Milk"]) fails :unknown_name("Milk", "All")
+  expect plan().total(["Tea", "Q1"]) fails :unknown_name("Tea", "Half")
+}
+
+test "two axes may use the same names" {
+  var table = Table.new([months(), months()])
+  table.fill(["Jan", "Feb"], [7])
+  expect table.total(["Jan", "Q1"]) == 7 and table.total(["Feb", "Q1"]) == 0
+}
+
+test "a fill needs one value for each cell" {
+  var table = plan()
+  expect table.fill(["Jan", "Tea"], [1, 2, 3]) fails WrongCount { values: 3, cells: 2 }
+  expect table.cells(["Jan", "Tea"]) == [10, 20]
+}
+
+test "a table with no axes is a single cell" {
+  var table = Table.new([])
+  table.fill([], [7])
+  expect table.total([]) == 7
+}
+
+test "a table that no list could hold is refused" {
+  expect Table.new(List.filled(20, months())) fails TooLarge {}
+}
