@@ -18,7 +18,16 @@ pub type Axis = axis.Axis
 pub type AxisError = axis.AxisError
 pub type AddressError = addresses.AddressError
 
-pub type Table { sums: Sums }
+pub type Table { sums: Sums, locked: List<Bool> }
+  claim @locked.size == @sums.cells.size
+  // A locked cell never changes.
+  claim every method {
+    identical(@sums.axes, old @sums.axes) and every cell, is_locked in old @locked {
+      if is_locked { @sums.cells[cell] == (old @sums.cells)[cell] }
+    }
+  }
+  // Nothing else takes a lock off, or puts one on.
+  claim every pub method except [lock, unlock] { @locked == old @locked }
 
 // The axes make more than 2^48 cells and totals, which no list can hold.
 pub data TooLarge {}
@@ -35,12 +44,22 @@ WrongCount is Shown {
   }
 }
 
-// Every cell starts at 0.
+// The value at this index would have changed a locked cell.
+pub data LockedCell { index: Size }
+
+LockedCell is Shown {
+  fn text(self) -> Text { "the value at index {@index} would change a locked cell" }
+}
+
+// Every cell starts at 0, and unlocked.
 pub fn Table.new(axes: [Axis]) -> Table fails TooLarge {
   claim succeeds == grid.fits(axes)
-  claim if succeeds { result.sums.cells.all(value => value == 0) }
+  claim if succeeds {
+    result.sums.cells.all(value => value == 0) and not result.locked.has(true)
+  }
 
-  Table { sums: Sums.zeros(axes) else fail TooLarge {} }
+  sums = Sums.zeros(axes) else fail TooLarge {}
+  Table { locked: List.filled(sums.cells.size, false), sums }
 }
 
 // Returns a subtotal, or a single cell's value. A sum of Ints may not fit in one, so it's an i128.
@@ -58,15 +77,67 @@ pub fn Table.cells(self, address: [Text]) -> List<Int> fails AddressError {
   @cells_under(address).map(cell => @sums.cells[cell])
 }
 
-// Gives each cell under an address its own value, in the order that `cells` returns them.
-pub fn Table.fill(edit self, address: [Text], values: [Int]) fails AddressError | WrongCount {
+// Gives each cell under an address its own value, in the order that `cells` returns them. A locked
+// cell has to be given the value that it already has.
+pub fn Table.fill(edit self, address: [Text], values: [Int])
+    fails AddressError | WrongCount | LockedCell {
   claim if succeeds { @cells(address) == values } else { identical(self, old self) }
 
   cells = @cells_under(address)
   if values.size != cells.size { fail WrongCount { values: values.size, cells: cells.size } }
+  for index, cell in cells {
+    if @locked[cell] and values[index] != @sums.cells[cell] { fail LockedCell { index } }
+  }
+
   @sums.set_each(cells, values)
+}
+
+// Locks every cell under an address.
+pub fn Table.lock(edit self, address: [Text]) fails AddressError {
+  claim identical(@sums, old @sums)
+  claim if succeeds {
+    @has_locks(old @locked, locate(@sums.axes, address), true)
+  } else {
+    @locked == old @locked
+  }
+
+  set_locks(edit @locked, @cells_under(address), true)
+}
+
+// Unlocks every cell under an address, however it was locked.
+pub fn Table.unlock(edit self, address: [Text]) fails AddressError {
+  claim identical(@sums, old @sums)
+  claim if succeeds {
+    @has_locks(old @locked, locate(@sums.axes, address), false)
+  } else {
+    @locked == old @locked
+  }
+
+  set_locks(edit @locked, @cells_under(address), false)
+}
+
+// Whether there's no unlocked cell under an address, so that its total can't be changed.
+pub fn Table.is_locked(self, address: [Text]) -> Bool fails AddressError {
+  @cells_under(address).all(cell => @locked[cell])
 }
 
 fn Table.cells_under(self, address: [Text]) -> List<Int> fails AddressError {
   grid.cells_under(@sums.axes, locate(@sums.axes, address))
+}
+
+fn set_locks(edit locked: List<Bool>, cells: [Int], is_locked: Bool) {
+  proved require every cell in cells { 0 <= cell < locked.size }
+  claim locked.size == old locked.size
+  claim every cell in 0..locked.size {
+    locked[cell] == if cells.has(cell) { is_locked } else { (old locked)[cell] }
+  }
+
+  for cell in cells { locked[cell] = is_locked }
+}
+
+// The cells under a subtotal have this lock, and the others have the one that they had before.
+spec fn Table.has_locks(self, before: [Bool], subtotal: Int, is_locked: Bool) -> Bool {
+  before.size == @locked.size and every cell, was_locked in before {
+    @locked[cell] == if grid.covers(@sums.axes, subtotal, cell) { is_locked } else { was_locked }
+  }
 }

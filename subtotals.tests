@@ -63,3 +63,26 @@ test "a table with no axes is a single cell" {
 test "a table that no list could hold is refused" {
   expect Table.new(List.filled(20, months())) fails TooLarge {}
 }
+
+test "locks are on cells, so a group is locked once all of its cells are" {
+  var table = plan()
+  table.lock(["Q1", "Tea"])
+  expect table.is_locked(["Feb", "Black"]) and table.is_locked(["Q1", "Tea"])
+  expect not table.is_locked(["Feb", "All"]) and not table.is_locked(["Apr", "Green"])
+
+  table.lock(["Feb", "Coffee"])
+  expect table.is_locked(["Feb", "All"])
+
+  table.unlock(["Half", "Green"])
+  expect table.is_locked(["Q1", "Black"]) and not table.is_locked(["Q1", "Tea"])
+}
+
+test "a fill that would change a locked cell changes nothing" {
+  var table = plan()
+  table.lock(["Jan", "Black"])
+  expect table.fill(["Jan", "All"], [1, 2, 3]) fails LockedCell { index: 1 }
+  expect table.cells(["Jan", "All"]) == [10, 20, 5]
+
+  table.fill(["Jan", "All"], [1, 20, 3])
+  expect table.total(["Jan", "All"]) == 24
+}
