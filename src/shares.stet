@@ -2,6 +2,8 @@
 
 must only panic explicitly
 
+import big { Integer }
+
 // No two Ints are this far apart, so no cell could absorb a larger share.
 const max_share: i128 = 0x1_0000_0000_0000_0000
 
@@ -12,8 +14,15 @@ pub type ShareProblem = weights_add_up_to_zero | share_too_large
 pub fn divide(amount: i128, weights: [Int]) -> List<i128> fails ShareProblem {
   require amount > i128.min_value()
   claim if succeeds { result.size == weights.size and result.sum() == amount }
+  claim if succeeds {
+    every share in result { -max_share - 1 <= share <= max_share + 1 }
+  }
+
   claim if succeeds { is_fair(amount, weights, result) }
   claim (fails :weights_add_up_to_zero) == (weights.sum() == 0)
+  claim if fails :share_too_large {
+    any weight in weights { is_too_large(amount, weight, weights.sum()) }
+  }
 
   whole = weights.sum(weight => i128(weight))
   if whole == 0 { fail :weights_add_up_to_zero }
@@ -56,7 +65,9 @@ fn largest_remainder(amount: i128, parts: [i128], whole: i128) -> List<i128> fai
   }
 
   claim if succeeds { is_fair(amount, parts, result) }
-  claim if fails { fails :share_too_large }
+  claim if fails {
+    fails :share_too_large and any part in parts { is_too_large(amount, part, whole) }
+  }
 
   var shares = List<i128>(), remainders = List<i128>()
   for at, part in parts {
@@ -93,19 +104,33 @@ fn exact_share(amount: i128, part: i128, whole: i128) -> (i128, i128) fails Shar
   }
 
   claim if succeeds { -max_share <= result.0 <= max_share }
-  claim if fails { fails :share_too_large }
-  tested claim if fails { is_too_large(amount, part, whole) }
+  claim if fails { fails :share_too_large and is_too_large(amount, part, whole) }
 
-  share = amount.mul_div(part, whole, :floor) else fail :share_too_large
+  (share, remainder) = if amount.checked_mul(part) is some(product) {
+    (product.floor_div(whole), product.floor_mod(whole))
+  } else {
+    wide_share(amount, part, whole) else fail :share_too_large
+  }
+
+  prove share * whole + remainder == amount * part and 0 <= remainder < whole
+  prove if share > max_share { amount * part > max_share * whole }
+  prove if share < -max_share { amount * part < -max_share * whole }
   if not (-max_share <= share <= max_share) { fail :share_too_large }
-  (share, difference_of_products(amount, part, share, whole))
+  (share, remainder)
 }
 
-// Wrapping gives the exact answer whenever that fits, even if the products don't.
-fn difference_of_products(a: i128, b: i128, c: i128, d: i128) -> i128 {
-  claim if 0 <= a * b - c * d <= i128.max_value() { result == a * b - c * d }
+// The same, for a product that needs more than 128 bits. It's none if the share does too.
+fn wide_share(amount: i128, part: i128, whole: i128) -> (i128, i128)? {
+  require whole > 0
+  claim if result is some((share, remainder)) {
+    share * whole + remainder == amount * part and 0 <= remainder < whole
+  } else {
+    is_too_large(amount, part, whole)
+  }
 
-  a *% b -% c *% d
+  product = Integer.from_i128(amount).mul(Integer.from_i128(part))
+  division = product.div_rem_floor(Integer.from_i128(whole)) else never
+  (try division.quotient.to_i128(), division.remainder.to_i128() else never)
 }
 
 // Adds a unit to each of the shares with the largest remainders.
@@ -138,6 +163,6 @@ fn hand_out(units: Int, remainders: [i128], edit shares: List<i128>) {
 }
 
 // Whether the exact share is more than any cell could absorb.
-spec fn is_too_large(amount: Int, weight: Int, whole: Int) -> Bool {
+pub spec fn is_too_large(amount: Int, weight: Int, whole: Int) -> Bool {
   (amount * weight).abs() > max_share * whole.abs()
 }
