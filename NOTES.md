@@ -3,8 +3,9 @@
 ## Open questions about the spec
 - **Can cells be negative?** The spec says both "integer array" and "whole numbers". They can, so
   lowering a total may take a cell below zero, and that isn't a reason to refuse it.
-- **What is "in proportion" when the unlocked cells add up to zero?** There is no proportion, so the
-  write is refused, and the caller can ask again for an even spread.
+- **What is "in proportion" when the unlocked cells add up to zero?** If they're all zero they're
+  equal, and get equal shares. If they cancel out, as 5 and -5 do, the write is refused, and the
+  caller can ask again for an even spread.
 - **What is "in proportion" when their signs differ?** Each cell is scaled by the same factor, so
   raising the total of 30 and -10 from 20 to 40 gives 60 and -20.
 - **Is "any mix of groups and single positions" one name for each axis?** It's taken that way, so

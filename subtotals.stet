@@ -11,12 +11,15 @@ must only panic explicitly
 import ./src/address as addresses { locate }
 import ./src/axis
 import ./src/grid
-import ./src/sums { Sums, sum_under }
+import ./src/spread as spreading { absorb, is_justified, is_spread_fairly }
+import ./src/sums { Sums, max_sum, sum_under }
 
 pub type Member = axis.Member
 pub type Axis = axis.Axis
 pub type AxisError = axis.AxisError
 pub type AddressError = addresses.AddressError
+pub type Spread = spreading.Spread
+pub type Refusal = spreading.Refusal
 
 pub type Table { sums: Sums, locked: List<Bool> }
   claim @locked.size == @sums.cells.size
@@ -74,7 +77,7 @@ pub fn Table.total(self, address: [Text]) -> i128 fails AddressError {
 
 // Returns the cells under an address in order of position, with the last axis changing fastest.
 pub fn Table.cells(self, address: [Text]) -> List<Int> fails AddressError {
-  @cells_under(address).map(cell => @sums.cells[cell])
+  @sums.values_of(@cells_under(address))
 }
 
 // Gives each cell under an address its own value, in the order that `cells` returns them. A locked
@@ -90,6 +93,37 @@ pub fn Table.fill(edit self, address: [Text], values: [Int])
   }
 
   @sums.set_each(cells, values)
+}
+
+// Overwrites a total or a cell, by spreading the difference over the unlocked cells under it.
+pub fn Table.write(edit self, address: [Text], total: i128, spread: Spread)
+    fails AddressError | Refusal {
+  claim if succeeds { @total(address) == total } else { identical(self, old self) }
+  claim if locate(@sums.axes, address) returns subtotal {
+    free = (old self).unlocked_under(subtotal)
+    before = (old @sums).values_of(free)
+    difference = total - (old @sums.subtotals)[subtotal]
+    if succeeds {
+      (difference == 0 or is_spread_fairly(before, difference, spread, @sums.values_of(free)))
+        and every cell, value in old @sums.cells {
+          (difference != 0 and free.has(cell)) or @sums.cells[cell] == value
+        }
+    } else {
+      difference != 0
+        and fails Refusal(refusal)
+        and (not (-max_sum <= total <= max_sum)
+          or is_justified(refusal, before, difference, spread))
+    }
+  }
+
+  subtotal = locate(@sums.axes, address)
+  if not (-max_sum <= total <= max_sum) { fail Refusal.out_of_range }
+  difference = total - @sums.subtotals[subtotal]
+  if difference == 0 { return }
+
+  free = @unlocked_under(subtotal)
+  values = absorb(@sums.values_of(free), difference, spread)
+  @sums.set_each(free, values)
 }
 
 // Locks every cell under an address.
@@ -123,6 +157,16 @@ pub fn Table.is_locked(self, address: [Text]) -> Bool fails AddressError {
 
 fn Table.cells_under(self, address: [Text]) -> List<Int> fails AddressError {
   grid.cells_under(@sums.axes, locate(@sums.axes, address))
+}
+
+fn Table.unlocked_under(self, subtotal: Int) -> List<Int> {
+  proved require 0 <= subtotal < @sums.subtotals.size
+  claim axis.is_ascending_below(result, @locked.size)
+  claim every cell in 0..@locked.size {
+    result.has(cell) == (grid.covers(@sums.axes, subtotal, cell) and not @locked[cell])
+  }
+
+  grid.cells_under(@sums.axes, subtotal).filter(cell => not @locked[cell])
 }
 
 fn set_locks(edit locked: List<Bool>, cells: [Int], is_locked: Bool) {

@@ -159,7 +159,7 @@ internal spec fn Axis.includes(self, member: Int, position: Int) -> Bool {
   holds(@members, member, position)
 }
 
-internal spec fn is_ascending_below(numbers: [Int], limit: Int) -> Bool {
+pub spec fn is_ascending_below(numbers: [Int], limit: Int) -> Bool {
   every j in 0..numbers.size {
     0 <= numbers[j] < limit and every i in 0..j { numbers[i] < numbers[j] }
   }

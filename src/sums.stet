@@ -6,7 +6,7 @@ import ./axis { Axis, is_ascending_below }
 import ./grid
 
 // No list of Ints adds up to more than this, so a subtotal always fits in an i128.
-const max_sum: i128 = 0x8000_0000_0000_0000_0000_0000_0000
+pub const max_sum: i128 = 0x8000_0000_0000_0000_0000_0000_0000
 
 pub type Sums {
   pub readonly axes: List<Axis>,
@@ -32,14 +32,33 @@ pub fn Sums.zeros(axes: [Axis]) -> Sums? {
   Sums { axes, cells: List.filled(cell_count, 0), subtotals: List.filled(subtotal_count, i128(0)) }
 }
 
+pub fn Sums.values_of(self, cells: [Int]) -> List<Int> {
+  proved require every cell in cells { 0 <= cell < @cells.size }
+
+  cells.map(cell => @cells[cell])
+}
+
 pub fn Sums.set_each(edit self, cells: [Int], values: [Int]) {
   proved require is_ascending_below(cells, @cells.size) and values.size == cells.size
   claim identical(@axes, old @axes)
   claim every i, cell in cells { @cells[cell] == values[i] }
   claim every cell in 0..@cells.size { cells.has(cell) or @cells[cell] == (old @cells)[cell] }
+  claim every subtotal in 0..@subtotals.size {
+    if cells.all(cell => grid.covers(@axes, subtotal, cell)) {
+      @subtotals[subtotal]
+        == (old @subtotals)[subtotal] + values.sum() - (old self).values_of(cells).sum()
+    }
+  }
 
+  spec before = @values_of(cells)
   for at, cell in cells {
     invariant identical(@axes, old @axes)
+    invariant every subtotal in 0..@subtotals.size {
+      if cells.all(c => grid.covers(@axes, subtotal, c)) {
+        @subtotals[subtotal] == (old @subtotals)[subtotal] + values[..at].sum() - before[..at].sum()
+      }
+    }
+
     invariant every i in 0..at { @cells[cells[i]] == values[i] }
     invariant every c in 0..@cells.size { cells[..at].has(c) or @cells[c] == (old @cells)[c] }
 
