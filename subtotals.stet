@@ -10,6 +10,7 @@ must only panic explicitly
 
 import ./src/address as addresses { locate }
 import ./src/axis
+import ./src/changes { Outcome, Snapshot }
 import ./src/grid
 import ./src/spread as spreading { absorb, is_justified, is_spread_fairly }
 import ./src/sums { Sums, max_sum, sum_under }
@@ -20,6 +21,8 @@ pub type AxisError = axis.AxisError
 pub type AddressError = addresses.AddressError
 pub type Spread = spreading.Spread
 pub type Refusal = spreading.Refusal
+pub type Change = changes.Change
+pub type Changes = changes.Changes
 
 pub type Table { sums: Sums, locked: List<Bool> }
   claim @locked.size == @sums.cells.size
@@ -96,9 +99,14 @@ pub fn Table.fill(edit self, address: [Text], values: [Int])
 }
 
 // Overwrites a total or a cell, by spreading the difference over the unlocked cells under it.
-pub fn Table.write(edit self, address: [Text], total: i128, spread: Spread)
+// Returns the cells and the other totals that changed.
+pub fn Table.write(edit self, address: [Text], total: i128, spread: Spread) -> Changes
     fails AddressError | Refusal {
+  // The total reads back exactly, or else nothing has changed.
   claim if succeeds { @total(address) == total } else { identical(self, old self) }
+
+  // The unlocked cells under it get fair shares and no other cell moves, unless they can't absorb
+  // it.
   claim if locate(@sums.axes, address) returns subtotal {
     free = (old self).unlocked_under(subtotal)
     before = (old @sums).values_of(free)
@@ -116,14 +124,27 @@ pub fn Table.write(edit self, address: [Text], total: i128, spread: Spread)
     }
   }
 
+  // It returns all that changed, and nothing else.
+  claim if succeeds {
+    written = locate(@sums.axes, address)
+    Outcome {
+      axes: @sums.axes,
+      written,
+      before: old @sums.subtotals,
+      after: @sums.subtotals,
+    }.is_reported_by(result)
+  }
+
   subtotal = locate(@sums.axes, address)
   if not (-max_sum <= total <= max_sum) { fail Refusal.out_of_range }
   difference = total - @sums.subtotals[subtotal]
-  if difference == 0 { return }
+  if difference == 0 { return Changes {} }
 
   free = @unlocked_under(subtotal)
   values = absorb(@sums.values_of(free), difference, spread)
+  snapshot = Snapshot(@sums.subtotals, grid.subtotals_overlapping(@sums.axes, subtotal))
   @sums.set_each(free, values)
+  snapshot.changes(@sums.axes, subtotal, @sums.subtotals)
 }
 
 // Locks every cell under an address.

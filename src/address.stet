@@ -39,6 +39,19 @@ pub fn locate(axes: [Axis], address: [Text]) -> Int fails AddressError {
   subtotal
 }
 
+pub fn address_of(axes: [Axis], subtotal: Int) -> List<Text> {
+  proved require 0 <= subtotal < grid.subtotal_count(axes)
+  claim is_named(axes, subtotal, result)
+  claim terminates
+
+  axis = axes.last() else return []
+
+  // allow(deep-input): a grid that fits has at most 48 axes.
+  var address = address_of(axes[..axes.size - 1], subtotal / axis.member_count())
+  address.push(axis.name_of(subtotal % axis.member_count()))
+  address
+}
+
 pub spec fn is_named(axes: [Axis], subtotal: Int, address: [Text]) -> Bool {
   axis = axes.last() else return subtotal == 0 and address.size == 0
   name = address.last() else return false

@@ -151,6 +151,34 @@ internal fn Axis.members_over(self, position: Size) -> [Int] {
   @over[position]
 }
 
+// Returns the members that have a position in common with this one.
+internal fn Axis.members_overlapping(self, member: Size) -> List<Int> {
+  require member < @member_count()
+  claim is_ascending_below(result, @member_count())
+  claim every other: Int {
+    every position: Int {
+      if @includes(member, position) and @includes(other, position) { result.has(other) }
+    }
+  }
+
+  var members = List<Int>()
+  positions = @positions_in(member)
+  for at, position in positions {
+    invariant every other in members { 0 <= other < @member_count() }
+    invariant every done in positions[..at] {
+      every other: Int {
+        if @includes(other, done) { members.has(other) }
+      }
+    }
+
+    members.extend(@members_over(position))
+  }
+
+  members.sort()
+  members.dedup()
+  members
+}
+
 internal spec fn Axis.includes(self, member: Int, position: Int) -> Bool {
   claim if result {
     0 <= member < @member_count() and 0 <= position < @position_count()

@@ -64,6 +64,40 @@ pub fn subtotals_over(axes: [Axis], cell: Int) -> List<Int> {
   combine(outer, axis.members_over(cell % axis.position_count()), axis.member_count())
 }
 
+// Returns the subtotals that have a cell in common with this one.
+pub fn subtotals_overlapping(axes: [Axis], subtotal: Int) -> List<Int> {
+  proved require fits(axes) and 0 <= subtotal < subtotal_count(axes)
+  claim is_ascending_below(result, subtotal_count(axes))
+  claim every other: Int {
+    every cell: Int {
+      if covers(axes, subtotal, cell) and covers(axes, other, cell) { result.has(other) }
+    }
+  }
+
+  claim terminates
+
+  axis = axes.last() else return [0]
+
+  // allow(deep-input): a grid that fits has at most 48 axes.
+  outer = subtotals_overlapping(axes[..axes.size - 1], subtotal / axis.member_count())
+  combine(outer, axis.members_overlapping(subtotal % axis.member_count()), axis.member_count())
+}
+
+// Whether a subtotal is a single cell, with no group on any axis.
+pub fn is_cell(axes: [Axis], subtotal: Int) -> Bool {
+  claim result == has_only_positions(axes, subtotal)
+
+  var rest = subtotal
+  for at, axis in reverse axes {
+    invariant has_only_positions(axes, subtotal) == has_only_positions(axes[..at], rest)
+
+    if rest % axis.member_count() >= axis.position_count() { return false }
+    rest /= axis.member_count()
+  }
+
+  true
+}
+
 // Follows each of the outer numbers with each of the digits.
 fn combine(outer: [Int], digits: [Int], base: Size) -> List<Int> {
   proved require base > 0 and is_ascending_below(digits, base)
@@ -109,6 +143,12 @@ pub spec fn covers(axes: [Axis], subtotal: Int, cell: Int) -> Bool {
     and cell >= 0
     and axis.includes(subtotal % members, cell % positions)
     and covers(axes[..axes.size - 1], subtotal / members, cell / positions)
+}
+
+pub spec fn has_only_positions(axes: [Axis], subtotal: Int) -> Bool {
+  axis = axes.last() else return true
+  subtotal % axis.member_count() < axis.position_count()
+    and has_only_positions(axes[..axes.size - 1], subtotal / axis.member_count())
 }
 
 pub spec fn cell_count(axes: [Axis]) -> Int {

@@ -50,9 +50,19 @@ pub fn Sums.set_each(edit self, cells: [Int], values: [Int]) {
     }
   }
 
+  claim every subtotal in 0..@subtotals.size {
+    @subtotals[subtotal] == (old @subtotals)[subtotal]
+      or cells.any(cell => grid.covers(@axes, subtotal, cell))
+  }
+
   spec before = @values_of(cells)
   for at, cell in cells {
     invariant identical(@axes, old @axes)
+    invariant every subtotal in 0..@subtotals.size {
+      @subtotals[subtotal] == (old @subtotals)[subtotal]
+        or cells.any(c => grid.covers(@axes, subtotal, c))
+    }
+
     invariant every subtotal in 0..@subtotals.size {
       if cells.all(c => grid.covers(@axes, subtotal, c)) {
         @subtotals[subtotal] == (old @subtotals)[subtotal] + values[..at].sum() - before[..at].sum()
