@@ -1,0 +1,208 @@
+// Compares the package with a plain list of cells, on generated hierarchies and steps. The model is
+// written from SPEC.md and NOTES.md, and calls none of the package's code.
+
+import big { Integer }
+import subtotals { Axis, Change, Member, Refusal, Spread, Table }
+
+// An axis is drawn as an outline, which is read from left to right.
+type Mark = position | open_group | close_group
+type Outline = List<Mark> where it.size <= 7
+type Outlines = List<Outline> where 1 <= it.size <= 3
+
+// Small values make ties, zeros and cells that cancel out. Wide ones reach the ends of the range.
+type Small = Int where -4 <= it <= 4
+type Value = small(Small) | wide(Int)
+type Target = near(Small) | exactly(Value) | multiple(Int, u8)
+
+// A u16 picks one of the table's addresses.
+type Step = fill(u16, List<Value>) | lock(u16) | unlock(u16) | write(u16, Target, Spread)
+type Steps = List<Step> where it.size <= 12
+
+// A cell lists, for each axis, its position and all the groups around that.
+data Cell { names: List<List<Text>>, value: Int = 0, is_locked: Bool = false }
+
+data Model { cells: List<Cell>, addresses: List<List<Text>> }
+
+fn Cell.is_under(self, address: [Text]) -> Bool {
+  every axis, name in address { @names[axis].has(name) }
+}
+
+fn Cell.address(self) -> List<Text> { @names.map(names => names[0]) }
+
+fn Model.total(self, address: [Text]) -> i128 {
+  @cells.filter(cell => cell.is_under(address)).sum(cell => i128(cell.value))
+}
+
+fn Model.indexes_under(self, address: [Text]) -> List<Int> {
+  List.filled_by(@cells.size, i => i).filter(i => @cells[i].is_under(address))
+}
+
+fn Model.written(self, address: [Text], total: i128, spread: Spread) -> Model fails Refusal {
+  difference = total - @total(address)
+  if difference == 0 { return self }
+  free = @indexes_under(address).filter(i => not @cells[i].is_locked)
+  if free.is_empty() { fail :all_locked }
+
+  is_even = spread == :evenly or free.all(i => @cells[i].value == 0)
+  weights = free.map(i => if is_even { 1 } else { @cells[i].value })
+  if weights.sum(weight => i128(weight)) == 0 { fail :no_proportions }
+
+  var after = copy self
+  for k, units in shares(difference.abs(), weights) {
+    edit cell = after.cells[free[k]]
+    moved = if difference < 0 { units.neg() } else { units }
+    cell.value = moved.add_int(cell.value).to_int() else fail :out_of_range
+  }
+
+  after
+}
+
+// Hands out the leftover units one at a time, each to the first cell that is owed the most.
+fn shares(amount: i128, weights: [Int]) -> List<Integer> {
+  whole = weights.sum(weight => i128(weight))
+  var given = List<Integer>(), owed = List<i128>(), left = Integer.from_i128(amount)
+  for weight in weights {
+    exact = Integer.from_i128(amount).mul_int(weight)
+    division = exact.div_rem_floor(Integer.from_i128(whole)) else panic("the whole isn't zero")
+    given.push(division.quotient)
+    owed.push(division.remainder.abs().to_i128() else panic("it's less than the whole"))
+    left = left.sub(division.quotient)
+  }
+
+  while not left.is_zero() {
+    var most = 0
+    for k in 0..owed.size {
+      if owed[k] > owed[most] { most = k }
+    }
+
+    given[most] = given[most].add_int(1)
+    owed[most] = 0
+    left = left.sub_int(1)
+  }
+
+  given
+}
+
+fn changes_between(before: Model, after: Model, addresses: [List<Text>]) -> List<Change> {
+  addresses
+    .map(address => Change { address, before: before.total(address), after: after.total(address) })
+    .filter(change => change.before != change.after)
+}
+
+// Builds the real axis, and adds the same axis to the model.
+fn add_axis(edit model: Model, outline: [Mark]) -> Axis {
+  var open: List<Text> = ["all"], members: List<List<Member>> = [[]]
+  var names: List<Text> = ["all"], positions = List<List<Text>>()
+
+  // Every axis gets a position, and all of its groups are closed.
+  for at, mark in outline + [Mark.position] + List.filled(outline.size, Mark.close_group) {
+    name = "{mark.name}{at}"
+    match mark {
+      :position => {
+        names.push(name)
+        positions.push([name] + open)
+        members[members.size - 1].push(Member.position(name))
+      }
+      :open_group => {
+        names.push(name)
+        open.push(name)
+        members.push([])
+      }
+      :close_group => if open.size > 1 {
+        group = Member.group(open.remove(open.size - 1), members.remove(members.size - 1))
+        members[members.size - 1].push(group)
+      }
+    }
+  }
+
+  model.cells = model.cells.flat_map(cell => positions.map(p => Cell { names: cell.names + [p] }))
+  model.addresses = model.addresses.flat_map(address => names.map(name => address + [name]))
+  Axis.new("all", members[0])
+}
+
+fn Value.number(self) -> Int {
+  match self {
+    :small(n) => n
+    :wide(n) => n
+  }
+}
+
+fn check_fill(edit table: Table, edit model: Model, address: [Text], pattern: [Value]) {
+  if pattern.is_empty() { return }
+  under = model.indexes_under(address)
+  values = List.filled_by(under.size, k => pattern[k % pattern.size].number())
+  if any k, i in under {
+    model.cells[i].is_locked and model.cells[i].value != values[k]
+  } {
+    expect table.fill(address, values) fails subtotals.LockedCell { .. }
+    return
+  }
+
+  table.fill(address, values)
+  for k, i in under { model.cells[i].value = values[k] }
+}
+
+fn check_write(edit table: Table, edit model: Model, address: [Text], total: i128, spread: Spread) {
+  after = model.written(address, total, spread) catch expected {
+    _ = table.write(address, total, spread) catch Refusal(refusal) {
+      expect refusal == expected
+      return
+    }
+
+    panic("the write should have been refused, because {expected}")
+  }
+
+  changes = table.write(address, total, spread)
+  cells = model.cells.map(cell => cell.address())
+  others = model.addresses.filter(other => other != address and not cells.has(other))
+  expect changes.cells == changes_between(model, after, cells)
+  expect changes.totals.sorted_by(change => change.address)
+    == changes_between(model, after, others.sorted())
+  model = after
+}
+
+fn check_reads(table: Table, model: Model) {
+  for address in model.addresses {
+    under = model.cells.filter(cell => cell.is_under(address))
+    expect table.total(address) == model.total(address)
+    expect table.cells(address) == under.map(cell => cell.value)
+    expect table.is_locked(address) == under.all(cell => cell.is_locked)
+  }
+}
+
+test "a table agrees with a plain list of cells" (
+  outlines: Outlines,
+  start: List<Value>,
+  steps: Steps,
+) {
+  var model = Model { cells: [Cell { names: [] }], addresses: [[]] }, axes = List<Axis>()
+  for outline in outlines { axes.push(add_axis(edit model, outline)) }
+  var table = Table.new(axes)
+  addresses = copy model.addresses
+  check_fill(edit table, edit model, addresses[0], start)
+
+  for step in steps {
+    match step {
+      :fill(pick, pattern) => check_fill(edit table, edit model, picked(addresses, pick), pattern)
+      :lock(pick) | :unlock(pick) => {
+        address = picked(addresses, pick)
+        if step is :lock(_) { table.lock(address) } else { table.unlock(address) }
+        for i in model.indexes_under(address) { model.cells[i].is_locked = step is :lock(_) }
+      }
+      :write(pick, target, spread) => {
+        address = picked(addresses, pick)
+        total: i128 = match target {
+          :near(offset) => model.total(address) + offset
+          :exactly(value) => value.number()
+          :multiple(value, times) => i128(value) * times
+        }
+
+        check_write(edit table, edit model, address, total, spread)
+      }
+    }
+
+    check_reads(table, model)
+  }
+}
+
+fn picked(addresses: [List<Text>], pick: u16) -> [Text] { addresses[Int(pick) % addresses.size] }
