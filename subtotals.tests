@@ -199,3 +199,15 @@ test "writing the value that a total has changes nothing" {
   var table = plan()
   expect table.write(["Q1", "Tea"], 100, each(Spread.all)) == Changes {}
 }
+
+test "each failure says what's wrong" {
+  expect "{AxisError.no_positions}" == "an axis needs at least one position"
+  expect "{AxisError.duplicate_name("Jan")}" == `the name "Jan" is used twice on one axis`
+  expect "{AddressError.unknown_name("Milk", "All")}" == `there is no "Milk" on the axis "All"`
+  expect "{AddressError.wrong_length(1, 2)}"
+    == "an address needs one name for each axis, which is 2 and not 1"
+  expect "{TooLarge {}}" == "a table can't have more than 2^48 cells and totals"
+  expect "{WrongCount { values: 1, cells: 2 }}" == "1 value can't fill 2 cells"
+  expect "{LockedCell { index: 1 }}" == "the value at index 1 would change a locked cell"
+  expect "{Refusal.all_locked}" == "there is no unlocked cell under this total"
+}
