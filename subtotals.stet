@@ -136,6 +136,8 @@ pub fn Table.write(edit self, address: [Text], total: i128, spread: Spread) -> C
   }
 
   subtotal = locate(@sums.axes, address)
+
+  // No cells add up to more than this, and the difference might not fit in an i128.
   if not (-max_sum <= total <= max_sum) { fail Refusal.out_of_range }
   difference = total - @sums.subtotals[subtotal]
   if difference == 0 { return Changes {} }

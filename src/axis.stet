@@ -98,17 +98,7 @@ fn members_over_each(position_count: Size, members: [Group]) -> List<List<Int>> 
 
   var over = List.filled(position_count, List<Int>())
   for number, member in members {
-    invariant over.size == position_count
-    invariant every p in 0..over.size { lists_members_over(over[p], members[..number], p) }
-
-    for position in member.first..member.end {
-      invariant over.size == position_count
-      invariant every p in 0..over.size {
-        lists_members_over(over[p], members[..if p < position { number + 1 } else { number }], p)
-      }
-
-      over[position].push(number)
-    }
+    for position in member.first..member.end { over[position].push(number) }
   }
 
   over

@@ -21,14 +21,12 @@ pub fn measure(axes: [Axis]) -> (Size, Size)? {
   var cells: Size = 1, subtotals: Size = 1
   for at, axis in axes {
     invariant cells == cell_count(axes[..at]) and subtotals == subtotal_count(axes[..at])
-    invariant subtotals <= max_subtotals
 
     if i128(subtotals) * axis.member_count() > max_subtotals {
       proof more_axes_make_more_subtotals(axes, at + 1)
       return none
     }
 
-    prove cell_count(axes[..at + 1]) <= subtotal_count(axes[..at + 1])
     cells *= axis.position_count()
     subtotals *= axis.member_count()
   }
@@ -88,9 +86,7 @@ pub fn is_cell(axes: [Axis], subtotal: Int) -> Bool {
   claim result == has_only_positions(axes, subtotal)
 
   var rest = subtotal
-  for at, axis in reverse axes {
-    invariant has_only_positions(axes, subtotal) == has_only_positions(axes[..at], rest)
-
+  for axis in reverse axes {
     if rest % axis.member_count() >= axis.position_count() { return false }
     rest /= axis.member_count()
   }
@@ -110,12 +106,8 @@ fn combine(outer: [Int], digits: [Int], base: Size) -> List<Int> {
   var numbers = List<Int>()
   for i, high in outer {
     invariant is_ascending_below(numbers, max_subtotals)
-    invariant every n: Int {
-      numbers.has(n) == (n >= 0 and outer[..i].has(n / base) and digits.has(n % base))
-    }
 
     for j, digit in digits {
-      invariant is_ascending_below(numbers, max_subtotals)
       invariant every n: Int {
         numbers.has(n)
           == (n >= 0

@@ -83,6 +83,8 @@ fn largest_remainder(amount: i128, parts: [i128], whole: i128) -> List<i128> fai
     remainders.push(remainder)
   }
 
+  // The remainders add up to the leftover units. Each is less than a unit, so there are enough
+  // shares with a remainder that none needs two units, and an exact share needs none.
   prove (amount - shares.sum()) * whole == remainders.sum()
   prove 0 <= amount - shares.sum() <= remainders.count(remainder => remainder > 0)
   leftover = amount - shares.sum()
@@ -113,8 +115,6 @@ fn exact_share(amount: i128, part: i128, whole: i128) -> (i128, i128) fails Shar
   }
 
   prove share * whole + remainder == amount * part and 0 <= remainder < whole
-  prove if share > max_share { amount * part > max_share * whole }
-  prove if share < -max_share { amount * part < -max_share * whole }
   if not (-max_share <= share <= max_share) { fail :share_too_large }
   (share, remainder)
 }

@@ -39,7 +39,6 @@ pub fn absorb(values: [Int], amount: i128, spread: Spread) -> List<Int> fails Re
 
   var after = List<Int>()
   for at, value in values {
-    invariant after.size == at and after.sum() == values[..at].sum() + shares[..at].sum()
     invariant every i in 0..at { after[i] == values[i] + shares[i] }
 
     after.push(Int.of(value + shares[at]) else fail :out_of_range)

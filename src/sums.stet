@@ -111,14 +111,7 @@ fn add_to_each(edit subtotals: List<i128>, chosen: [Int], step: i128) {
     subtotals[i] == (old subtotals)[i] + if chosen.has(i) { step } else { 0 }
   }
 
-  for at, subtotal in chosen {
-    invariant subtotals.size == old subtotals.size
-    invariant every i in 0..subtotals.size {
-      subtotals[i] == (old subtotals)[i] + if chosen[..at].has(i) { step } else { 0 }
-    }
-
-    subtotals[subtotal] += step
-  }
+  for subtotal in chosen { subtotals[subtotal] += step }
 }
 
 // The sum of the cells that a subtotal covers.
