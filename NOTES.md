@@ -20,3 +20,14 @@
 5. Each cell gets its share to within one unit. Leftover units go to the largest remainders, and
    between equal remainders to the earlier position.
 6. A write tells me of every cell and every other total that changed, and of nothing else.
+
+## Other rules
+- Locking a group locks its cells, and doesn't hold its total while they move. Unlocking any address
+  frees its cells, however they were locked.
+- Names are matched exactly, including case and spaces. Two axes may use the same names.
+- A group may be empty. Its total is 0, and it counts as locked, since no cell could absorb a write.
+- The axes and their groups are fixed once a table is made.
+- A table with no axes is one cell, whose address is the empty list.
+- `fill` is for loading values, and returns no list of changes.
+- Changed cells are listed in order of position. Changed totals are in the same order, with each
+  axis's groups after all of its positions, and each group after the groups inside it.
