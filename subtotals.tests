@@ -42,6 +42,31 @@ test "an address needs a known name for each axis, in order" {
   expect plan().total(["Tea", "Q1"]) fails :unknown_name("Tea", "Half")
 }
 
+test "every call refuses a bad address, and changes nothing" {
+  (address, error) = each<(List<Text>, AddressError)>(
+    ([], :wrong_length(0, 2)),
+    (["Q1"], :wrong_length(1, 2)),
+    (["Q1", "Tea", "Tea"], :wrong_length(3, 2)),
+    (["Milk"], :wrong_length(1, 2)),
+    (["Q3", "Tea"], :unknown_name("Q3", "Half")),
+    (["Q1", "tea"], :unknown_name("tea", "All")),
+    (["Tea", "Q1"], :unknown_name("Tea", "Half")),
+  )
+
+  var table = plan()
+  table.lock(["Jan", "Tea"])
+  before = table
+  expect table.total(address) fails AddressError(e) and e == error
+  expect table.cells(address) fails AddressError(e) and e == error
+  expect table.is_locked(address) fails AddressError(e) and e == error
+  expect table.lock(address) fails AddressError(e) and e == error
+  expect table.unlock(address) fails AddressError(e) and e == error
+  expect table.fill(address, [1]) fails AddressError(e) and e == error
+  expect table.write(address, each(1, i128.max_value()), :evenly) fails AddressError(e)
+    and e == error
+  expect table.sums.cells == before.sums.cells and table.locked == before.locked
+}
+
 test "two axes may use the same names" {
   var table = Table.new([months(), months()])
   table.fill(["Jan", "Feb"], [7])
@@ -51,6 +76,8 @@ test "two axes may use the same names" {
 test "a fill needs one value for each cell" {
   var table = plan()
   expect table.fill(["Jan", "Tea"], [1, 2, 3]) fails WrongCount { values: 3, cells: 2 }
+  expect table.fill(["Jan", "Tea"], [1]) fails WrongCount { values: 1, cells: 2 }
+  expect table.fill(["Jan", "Tea"], []) fails WrongCount { values: 0, cells: 2 }
   expect table.cells(["Jan", "Tea"]) == [10, 20]
 }
 
@@ -85,6 +112,17 @@ test "a fill that would change a locked cell changes nothing" {
 
   table.fill(["Jan", "All"], [1, 20, 3])
   expect table.total(["Jan", "All"]) == 24
+}
+
+test "a refused fill reports the first value that would change a locked cell" {
+  var table = plan()
+  table.lock(["Q1", "Black"])
+  expect table.fill(["Q1", "Tea"], [0, 20, 0, 0, 0, 0]) fails LockedCell { index: 3 }
+  expect table.fill(["Q1", "Tea"], [0, 20, 0, 30, 0, 0]) fails LockedCell { index: 5 }
+  expect table.fill(["Mar", "Black"], [0]) fails LockedCell { index: 0 }
+
+  // The values are counted before any lock is looked at.
+  expect table.fill(["Mar", "Black"], [0, 0]) fails WrongCount { values: 2, cells: 1 }
 }
 
 test "an even write gives each cell the same, and leftover units to the first ones" {
@@ -210,4 +248,7 @@ test "each failure says what's wrong" {
   expect "{WrongCount { values: 1, cells: 2 }}" == "1 value can't fill 2 cells"
   expect "{LockedCell { index: 1 }}" == "the value at index 1 would change a locked cell"
   expect "{Refusal.all_locked}" == "there is no unlocked cell under this total"
+  expect "{Refusal.no_proportions}"
+    == "the unlocked cells cancel out, so they have no proportions to keep"
+  expect "{Refusal.out_of_range}" == "a cell would not fit in a 64-bit integer"
 }

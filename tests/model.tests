@@ -2,7 +2,7 @@
 // written from SPEC.md and NOTES.md, and calls none of the package's code.
 
 import big { Integer }
-import subtotals { Axis, Change, Member, Refusal, Spread, Table }
+import subtotals { Axis, Change, LockedCell, Member, Refusal, Spread, Table, WrongCount }
 
 // An axis is drawn as an outline, which is read from left to right.
 type Mark = position | open_group | close_group
@@ -131,11 +131,17 @@ fn check_fill(edit table: Table, edit model: Model, address: [Text], pattern: [V
   if pattern.is_empty() { return }
   under = model.indexes_under(address)
   values = List.filled_by(under.size, k => pattern[k % pattern.size].number())
-  if any k, i in under {
-    model.cells[i].is_locked and model.cells[i].value != values[k]
-  } {
-    expect table.fill(address, values) fails subtotals.LockedCell { .. }
-    return
+  for count in [0, under.size - 1, under.size + 1] {
+    if count < 0 or count == under.size { continue }
+    expect table.fill(address, List.filled(count, 1)) fails WrongCount(wrong)
+      and wrong == WrongCount { values: count, cells: under.size }
+  }
+
+  for k, i in under {
+    if model.cells[i].is_locked and model.cells[i].value != values[k] {
+      expect table.fill(address, values) fails LockedCell(locked) and locked.index == k
+      return
+    }
   }
 
   table.fill(address, values)
