@@ -21,6 +21,7 @@ type Steps = List<Step> where it.size <= 12
 // A cell lists, for each axis, its position and all the groups around that.
 data Cell { names: List<List<Text>>, value: Int = 0, is_locked: Bool = false }
 
+// The addresses are in the order that changes are listed in, which puts the grand total last.
 data Model { cells: List<Cell>, addresses: List<List<Text>> }
 
 fn Cell.is_under(self, address: [Text]) -> Bool {
@@ -92,29 +93,29 @@ fn changes_between(before: Model, after: Model, addresses: [List<Text>]) -> List
 // Builds the real axis, and adds the same axis to the model.
 fn add_axis(edit model: Model, outline: [Mark]) -> Axis {
   var open: List<Text> = ["all"], members: List<List<Member>> = [[]]
-  var names: List<Text> = ["all"], positions = List<List<Text>>()
+  var groups = List<Text>(), positions = List<List<Text>>()
 
   // Every axis gets a position, and all of its groups are closed.
   for at, mark in outline + [Mark.position] + List.filled(outline.size, Mark.close_group) {
     name = "{mark.name}{at}"
     match mark {
       :position => {
-        names.push(name)
         positions.push([name] + open)
         members[members.size - 1].push(Member.position(name))
       }
       :open_group => {
-        names.push(name)
         open.push(name)
         members.push([])
       }
       :close_group => if open.size > 1 {
+        groups.push(open[open.size - 1])
         group = Member.group(open.remove(open.size - 1), members.remove(members.size - 1))
         members[members.size - 1].push(group)
       }
     }
   }
 
+  names = positions.map(position => position[0]) + groups + open
   model.cells = model.cells.flat_map(cell => positions.map(p => Cell { names: cell.names + [p] }))
   model.addresses = model.addresses.flat_map(address => names.map(name => address + [name]))
   Axis.new("all", members[0])
@@ -162,8 +163,7 @@ fn check_write(edit table: Table, edit model: Model, address: [Text], total: i12
   cells = model.cells.map(cell => cell.address())
   others = model.addresses.filter(other => other != address and not cells.has(other))
   expect changes.cells == changes_between(model, after, cells)
-  expect changes.totals.sorted_by(change => change.address)
-    == changes_between(model, after, others.sorted())
+  expect changes.totals == changes_between(model, after, others)
   model = after
 }
 
@@ -184,7 +184,9 @@ test "a table agrees with a plain list of cells" (
   var model = Model { cells: [Cell { names: [] }], addresses: [[]] }, axes = List<Axis>()
   for outline in outlines { axes.push(add_axis(edit model, outline)) }
   var table = Table.new(axes)
-  addresses = copy model.addresses
+
+  // Generated numbers tend to be small, and this way those pick the larger groups.
+  addresses = model.addresses.reversed()
   check_fill(edit table, edit model, addresses[0], start)
 
   for step in steps {
