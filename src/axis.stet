@@ -11,15 +11,37 @@ pub type Member { positions: List<Text>, groups: List<Group> }
 // A group holds the positions in `first..end`.
 type Group { name: Text, first: Size, end: Size }
 
-pub fn Member.position(name: Str) -> Member { Member { positions: [name], groups: [] } }
+// What the caller described: a name, and the names of the positions that it stands for, in order.
+pub spec data Entry { name: Text, positions: List<Text> }
+
+pub fn Member.position(name: Str) -> Member {
+  claim result.positions == [name] and result.entries() == []
+
+  Member { positions: [name], groups: [] }
+}
 
 // A group may hold any mix of positions and other groups, or nothing yet.
 pub fn Member.group(name: Str, members: [Member]) -> Member {
+  // It holds its members' positions, in their order, and the groups inside it keep theirs.
+  claim result.positions == positions_of(members)
+  claim result.entries() == groups_of(members) + [Entry { name, positions: result.positions }]
+
   var positions = List<Text>(), groups = List<Group>()
-  for member in members {
+  for at, member in members {
+    invariant positions == positions_of(members[..at])
+    invariant every group in groups { group.first <= group.end <= positions.size }
+    invariant entries_of(groups, positions) == groups_of(members[..at])
+
     start = positions.size
+    spec done = entries_of(groups, positions)
     positions.extend(member.positions)
-    for inner in member.groups {
+    prove entries_of(groups, positions) == done
+    for i, inner in member.groups {
+      invariant every group in groups { group.first <= group.end <= positions.size }
+      invariant entries_of(groups, positions) == done + member.entries()[..i]
+
+      prove positions[start + inner.first..start + inner.end]
+        == member.positions[inner.first..inner.end]
       groups.push(Group { name: inner.name, first: start + inner.first, end: start + inner.end })
     }
   }
@@ -30,7 +52,27 @@ pub fn Member.group(name: Str, members: [Member]) -> Member {
 
 // A group that holds only positions.
 pub fn Member.group_of(name: Str, positions: [Text]) -> Member {
+  claim result.positions == positions and result.entries() == [Entry { name, positions }]
+
   Member.group(name, positions.map(position => Member.position(position)))
+}
+
+// The groups in a member, ending with the member itself if it's a group.
+spec fn Member.entries(self) -> [Entry] { entries_of(@groups, @positions) }
+
+spec fn positions_of(members: [Member]) -> [Text] { members.flat_map(member => member.positions) }
+
+spec fn groups_of(members: [Member]) -> [Entry] { members.flat_map(member => member.entries()) }
+
+spec fn entries_of(groups: [Group], positions: [Text]) -> [Entry] {
+  groups.map(group => Entry {
+    name: group.name,
+    positions: if group.first <= group.end <= positions.size {
+      positions[group.first..group.end]
+    } else {
+      []
+    },
+  })
 }
 
 pub type AxisError = no_positions | duplicate_name(Text)
