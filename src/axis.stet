@@ -95,13 +95,34 @@ pub type Axis {
   // For each position, the members that include it.
   over: List<List<Int>>,
 }
-  claim 1 <= @over.size <= @members.size
+  claim 1 <= @over.size < @members.size
   claim every member in @members { member.first <= member.end <= @over.size }
   claim every name, number in @numbers { number < @members.size and @members[number].name == name }
+  claim every number, member in @members { @numbers.get(member.name) == number }
+  claim every position in 0..@over.size {
+    @members[position].first == position and @members[position].end == position + 1
+  }
   claim every position in 0..@over.size { lists_members_over(@over[position], @members, position) }
 
 // `name` stands for the whole axis, as a group of all the members.
 pub fn Axis.new(name: Str, members: [Member]) -> Axis fails AxisError {
+  spec positions = positions_of(members)
+  spec described = positions.map(position => Entry { name: position, positions: [position] })
+    + groups_of(members)
+    + [Entry { name, positions }]
+  spec names = described.map(entry => entry.name)
+
+  // It has the members that were described, and no others.
+  claim if succeeds {
+    result.name == name and result.positions() == positions and result.entries() == described
+  }
+
+  // It's refused just when it has no positions, or else uses a name twice.
+  claim (fails :no_positions) == positions.is_empty()
+  claim succeeds
+    == (not positions.is_empty() and not any twice in names { is_repeated(names, twice) })
+  claim if fails :duplicate_name(twice) { is_repeated(names, twice) }
+
   whole = Member.group(name, members)
   if whole.positions.is_empty() { fail :no_positions }
 
@@ -112,6 +133,9 @@ pub fn Axis.new(name: Str, members: [Member]) -> Axis fails AxisError {
   })
 
   all = singles + whole.groups
+  prove all[..singles.size].map(member => member.name) == positions
+  prove entries_of(all, positions) == described
+  prove all.map(member => member.name) == names
   Axis {
     name,
     numbers: number_names(all),
@@ -125,8 +149,19 @@ fn number_names(members: [Group]) -> Map<Text, Size> fails AxisError {
     every name, number in result { number < members.size and members[number].name == name }
   }
 
+  claim if succeeds {
+    every number, member in members { result.get(member.name) == number }
+  }
+
+  claim if fails {
+    fails :duplicate_name(twice) and is_repeated(members.map(member => member.name), twice)
+  }
+
   var numbers = Map<Text, Size>()
   for number, member in members {
+    invariant every name, n in numbers { n < number and members[n].name == name }
+    invariant every n in 0..number { numbers.get(members[n].name) == n }
+
     if numbers.put(member.name, number) is not none { fail :duplicate_name(member.name) }
   }
 
@@ -152,6 +187,9 @@ internal fn Axis.member_count(self) -> Size { @members.size }
 
 internal fn Axis.find(self, name: Str) -> Size? {
   claim if result is some(member) { member < @member_count() and @name_of(member) == name }
+  claim every member in 0..@member_count() {
+    if @name_of(member) == name { result == member }
+  }
 
   @numbers.get(name)
 }
@@ -211,6 +249,14 @@ internal fn Axis.members_overlapping(self, member: Size) -> List<Int> {
   members
 }
 
+// The names of the positions, in order.
+internal spec fn Axis.positions(self) -> [Text] {
+  @members[..@over.size].map(member => member.name)
+}
+
+// What each member stands for, by its number.
+internal spec fn Axis.entries(self) -> [Entry] { entries_of(@members, @positions()) }
+
 internal spec fn Axis.includes(self, member: Int, position: Int) -> Bool {
   claim if result {
     0 <= member < @member_count() and 0 <= position < @position_count()
@@ -222,6 +268,12 @@ internal spec fn Axis.includes(self, member: Int, position: Int) -> Bool {
 pub spec fn is_ascending_below(numbers: [Int], limit: Int) -> Bool {
   every j in 0..numbers.size {
     0 <= numbers[j] < limit and every i in 0..j { numbers[i] < numbers[j] }
+  }
+}
+
+spec fn is_repeated(names: [Text], name: Str) -> Bool {
+  any j in 0..names.size {
+    names[j] == name and any i in 0..j { names[i] == name }
   }
 }
 
