@@ -8,7 +8,7 @@ pub module
 
 must only panic explicitly
 
-import ./src/address as addresses { locate }
+import ./src/address as addresses { is_first_mistake, is_known, locate }
 import ./src/axis
 import ./src/changes { Outcome, Snapshot }
 import ./src/grid
@@ -61,7 +61,9 @@ LockedCell is Shown {
 pub fn Table.new(axes: [Axis]) -> Table fails TooLarge {
   claim succeeds == grid.fits(axes)
   claim if succeeds {
-    result.sums.cells.all(value => value == 0) and not result.locked.has(true)
+    identical(result.sums.axes, axes)
+      and result.sums.cells.all(value => value == 0)
+      and not result.locked.has(true)
   }
 
   sums = Sums.zeros(axes) else fail TooLarge {}
@@ -70,7 +72,8 @@ pub fn Table.new(axes: [Axis]) -> Table fails TooLarge {
 
 // Returns a subtotal, or a single cell's value. A sum of Ints may not fit in one, so it's an i128.
 pub fn Table.total(self, address: [Text]) -> i128 fails AddressError {
-  claim succeeds == (locate(@sums.axes, address) succeeds)
+  claim succeeds == is_known(@sums.axes, address)
+  claim if fails error { is_first_mistake(error, @sums.axes, address) }
   claim if succeeds {
     result == sum_under(@sums.axes, @sums.cells, locate(@sums.axes, address))
   }
@@ -80,6 +83,9 @@ pub fn Table.total(self, address: [Text]) -> i128 fails AddressError {
 
 // Returns the cells under an address in order of position, with the last axis changing fastest.
 pub fn Table.cells(self, address: [Text]) -> List<Int> fails AddressError {
+  claim succeeds == is_known(@sums.axes, address)
+  claim if fails error { is_first_mistake(error, @sums.axes, address) }
+
   @sums.values_of(@cells_under(address))
 }
 
@@ -87,6 +93,9 @@ pub fn Table.cells(self, address: [Text]) -> List<Int> fails AddressError {
 // cell has to be given the value that it already has.
 pub fn Table.fill(edit self, address: [Text], values: [Int])
     fails AddressError | WrongCount | LockedCell {
+  claim (fails AddressError) == not is_known(@sums.axes, address)
+  claim if fails AddressError(error) { is_first_mistake(error, @sums.axes, address) }
+
   claim if succeeds { @cells(address) == values } else { identical(self, old self) }
 
   cells = @cells_under(address)
@@ -102,6 +111,9 @@ pub fn Table.fill(edit self, address: [Text], values: [Int])
 // Returns the cells and the other totals that changed.
 pub fn Table.write(edit self, address: [Text], total: i128, spread: Spread) -> Changes
     fails AddressError | Refusal {
+  claim (fails AddressError) == not is_known(@sums.axes, address)
+  claim if fails AddressError(error) { is_first_mistake(error, @sums.axes, address) }
+
   // The total reads back exactly, or else nothing has changed.
   claim if succeeds { @total(address) == total } else { identical(self, old self) }
 
@@ -151,6 +163,8 @@ pub fn Table.write(edit self, address: [Text], total: i128, spread: Spread) -> C
 
 // Locks every cell under an address.
 pub fn Table.lock(edit self, address: [Text]) fails AddressError {
+  claim succeeds == is_known(@sums.axes, address)
+  claim if fails error { is_first_mistake(error, @sums.axes, address) }
   claim identical(@sums, old @sums)
   claim if succeeds {
     @has_locks(old @locked, locate(@sums.axes, address), true)
@@ -163,6 +177,8 @@ pub fn Table.lock(edit self, address: [Text]) fails AddressError {
 
 // Unlocks every cell under an address, however it was locked.
 pub fn Table.unlock(edit self, address: [Text]) fails AddressError {
+  claim succeeds == is_known(@sums.axes, address)
+  claim if fails error { is_first_mistake(error, @sums.axes, address) }
   claim identical(@sums, old @sums)
   claim if succeeds {
     @has_locks(old @locked, locate(@sums.axes, address), false)
@@ -175,6 +191,9 @@ pub fn Table.unlock(edit self, address: [Text]) fails AddressError {
 
 // Whether there's no unlocked cell under an address, so that its total can't be changed.
 pub fn Table.is_locked(self, address: [Text]) -> Bool fails AddressError {
+  claim succeeds == is_known(@sums.axes, address)
+  claim if fails error { is_first_mistake(error, @sums.axes, address) }
+
   @cells_under(address).all(cell => @locked[cell])
 }
 

@@ -20,6 +20,8 @@ AddressError is Shown {
 // Returns the number of the subtotal that an address names.
 pub fn locate(axes: [Axis], address: [Text]) -> Int fails AddressError {
   proved require grid.fits(axes)
+  claim succeeds == is_known(axes, address)
+  claim if fails error { is_first_mistake(error, axes, address) }
   claim if succeeds {
     0 <= result < grid.subtotal_count(axes) and is_named(axes, result, address)
   }
@@ -30,6 +32,7 @@ pub fn locate(axes: [Axis], address: [Text]) -> Int fails AddressError {
   for at, axis in axes {
     invariant 0 <= subtotal < grid.subtotal_count(axes[..at])
     invariant is_named(axes[..at], subtotal, address[..at])
+    invariant every i in 0..at { axes[i].has_name(address[i]) }
 
     member = axis.find(address[at]) else fail :unknown_name(address[at], axis.name)
     proof grid.more_axes_make_more_subtotals(axes, at + 1)
@@ -50,6 +53,25 @@ pub fn address_of(axes: [Axis], subtotal: Int) -> List<Text> {
   var address = address_of(axes[..axes.size - 1], subtotal / axis.member_count())
   address.push(axis.name_of(subtotal % axis.member_count()))
   address
+}
+
+// Whether an address has one name for each axis, which is on that axis.
+pub spec fn is_known(axes: [Axis], address: [Text]) -> Bool {
+  address.size == axes.size and every i, axis in axes { axis.has_name(address[i]) }
+}
+
+// Whether an error gives an address's wrong length, or else its first name that isn't on its axis.
+pub spec fn is_first_mistake(error: AddressError, axes: [Axis], address: [Text]) -> Bool {
+  match error {
+    :wrong_length(given, needed) =>
+      given == address.size and needed == axes.size and given != needed
+    :unknown_name(name, axis_name) => address.size == axes.size and any at, axis in axes {
+      name == address[at]
+        and axis_name == axis.name
+        and not axis.has_name(name)
+        and every i in 0..at { axes[i].has_name(address[i]) }
+    }
+  }
 }
 
 pub spec fn is_named(axes: [Axis], subtotal: Int, address: [Text]) -> Bool {

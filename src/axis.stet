@@ -187,9 +187,7 @@ internal fn Axis.member_count(self) -> Size { @members.size }
 
 internal fn Axis.find(self, name: Str) -> Size? {
   claim if result is some(member) { member < @member_count() and @name_of(member) == name }
-  claim every member in 0..@member_count() {
-    if @name_of(member) == name { result == member }
-  }
+  claim (result is not none) == @has_name(name)
 
   @numbers.get(name)
 }
@@ -256,6 +254,10 @@ internal spec fn Axis.positions(self) -> [Text] {
 
 // What each member stands for, by its number.
 internal spec fn Axis.entries(self) -> [Entry] { entries_of(@members, @positions()) }
+
+internal spec fn Axis.has_name(self, name: Str) -> Bool {
+  @entries().any(entry => entry.name == name)
+}
 
 internal spec fn Axis.includes(self, member: Int, position: Int) -> Bool {
   claim if result {
