@@ -85,6 +85,10 @@ pub fn Table.total(self, address: [Text]) -> i128 fails AddressError {
 pub fn Table.cells(self, address: [Text]) -> List<Int> fails AddressError {
   claim succeeds == is_known(@sums.axes, address)
   claim if fails error { is_first_mistake(error, @sums.axes, address) }
+  claim if succeeds {
+    result
+      == grid.cells_under(@sums.axes, locate(@sums.axes, address)).map(cell => @sums.cells[cell])
+  }
 
   @sums.values_of(@cells_under(address))
 }
@@ -97,6 +101,30 @@ pub fn Table.fill(edit self, address: [Text], values: [Int])
   claim if fails AddressError(error) { is_first_mistake(error, @sums.axes, address) }
 
   claim if succeeds { @cells(address) == values } else { identical(self, old self) }
+
+  // No cell outside the address moves.
+  claim if succeeds {
+    subtotal = locate(@sums.axes, address)
+    every cell, value in old @sums.cells {
+      grid.covers(@sums.axes, subtotal, cell) or @sums.cells[cell] == value
+    }
+  }
+
+  // It's only refused for the wrong number of values, or else for the first that would change a
+  // locked cell.
+  claim if locate(@sums.axes, address) returns subtotal {
+    under = grid.cells_under(@sums.axes, subtotal)
+    if values.size != under.size {
+      fails WrongCount(count) and count.values == values.size and count.cells == under.size
+    } else if any i, cell in under { (old self).forbids(cell, values[i]) } {
+      fails LockedCell(first)
+        and first.index < under.size
+        and (old self).forbids(under[first.index], values[first.index])
+        and every i in 0..first.index { not (old self).forbids(under[i], values[i]) }
+    } else {
+      succeeds
+    }
+  }
 
   cells = @cells_under(address)
   if values.size != cells.size { fail WrongCount { values: values.size, cells: cells.size } }
@@ -193,6 +221,11 @@ pub fn Table.unlock(edit self, address: [Text]) fails AddressError {
 pub fn Table.is_locked(self, address: [Text]) -> Bool fails AddressError {
   claim succeeds == is_known(@sums.axes, address)
   claim if fails error { is_first_mistake(error, @sums.axes, address) }
+  claim if succeeds {
+    subtotal = locate(@sums.axes, address)
+    result
+      == every cell, has_lock in @locked { has_lock or not grid.covers(@sums.axes, subtotal, cell) }
+  }
 
   @cells_under(address).all(cell => @locked[cell])
 }
@@ -226,4 +259,9 @@ spec fn Table.has_locks(self, before: [Bool], subtotal: Int, is_locked: Bool) ->
   before.size == @locked.size and every cell, was_locked in before {
     @locked[cell] == if grid.covers(@sums.axes, subtotal, cell) { is_locked } else { was_locked }
   }
+}
+
+// Whether a cell is locked at some other value.
+spec fn Table.forbids(self, cell: Int, value: Int) -> Bool {
+  @locked.get(cell) == true and @sums.cells.get(cell) != value
 }

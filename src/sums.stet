@@ -34,6 +34,7 @@ pub fn Sums.zeros(axes: [Axis]) -> Sums? {
 
 pub fn Sums.values_of(self, cells: [Int]) -> List<Int> {
   proved require every cell in cells { 0 <= cell < @cells.size }
+  claim result.size == cells.size and every i, cell in cells { result[i] == @cells[cell] }
 
   cells.map(cell => @cells[cell])
 }
