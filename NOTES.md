@@ -29,5 +29,7 @@
 - The axes and their groups are fixed once a table is made.
 - A table with no axes is one cell, whose address is the empty list.
 - `fill` is for loading values, and returns no list of changes.
+- A total beyond ±2^111, which no table's cells add up to, is refused as `:out_of_range` even where
+  the cells are all locked or cancel out.
 - Changed cells are listed in order of position. Changed totals are in the same order, with each
   axis's groups after all of its positions, and each group after the groups inside it.

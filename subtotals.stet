@@ -159,8 +159,11 @@ pub fn Table.write(edit self, address: [Text], total: i128, spread: Spread) -> C
     } else {
       difference != 0
         and fails Refusal(refusal)
-        and (not (-max_sum <= total <= max_sum)
-          or is_justified(refusal, before, difference, spread))
+        and if not (-(1 << 111) <= total <= 1 << 111) {
+          refusal is :out_of_range and not @could_hold(total)
+        } else {
+          is_justified(refusal, before, difference, spread)
+        }
     }
   }
 
@@ -264,4 +267,9 @@ spec fn Table.has_locks(self, before: [Bool], subtotal: Int, is_locked: Bool) ->
 // Whether a cell is locked at some other value.
 spec fn Table.forbids(self, cell: Int, value: Int) -> Bool {
   @locked.get(cell) == true and @sums.cells.get(cell) != value
+}
+
+// Whether the table's cells could add up to a total, if they were all free to take any value.
+spec fn Table.could_hold(self, total: Int) -> Bool {
+  @sums.cells.size * Int.min_value() <= total <= @sums.cells.size * Int.max_value()
 }

@@ -196,6 +196,20 @@ test "a write that would take a cell out of range changes nothing" {
   expect table.cells(["Jan", "Tea"]) == [1, most]
 }
 
+test "a total that no table could hold is out of range, whatever else stands in its way" {
+  var table = plan()
+  table.lock(["Jan", "Tea"])
+  table.fill(["Apr", "Tea"], [5, -5])
+  sign = each(1, -1)
+  limit: i128 = i128(1 << 62) * (1 << 49)
+  expect table.write(["Jan", "Tea"], limit * sign, :evenly) fails :all_locked
+  expect table.write(["Apr", "Tea"], limit * sign, :in_proportion) fails :no_proportions
+  expect table.write(["Feb", "Tea"], limit * sign, each(Spread.all)) fails :out_of_range
+
+  month = each("Jan", "Apr", "Feb")
+  expect table.write([month, "Tea"], (limit + 1) * sign, :in_proportion) fails :out_of_range
+}
+
 test "a cell can go from one end of its range to the other" {
   var table = plan()
   _ = table.write(["Jan", "Green"], Int.min_value(), :evenly)

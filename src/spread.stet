@@ -72,9 +72,10 @@ pub spec fn is_justified(refusal: Refusal, values: [Int], amount: Int, spread: S
   }
 }
 
-// Whether some cell's exact share would take it outside an Int's range.
+// Whether some cell's exact share would take it outside an Int's range. Weights that add up to zero
+// give no shares.
 spec fn is_out_of_range(values: [Int], amount: Int, weights: [Int]) -> Bool {
-  any i in 0..min(values.size, weights.size) {
+  weights.sum() != 0 and any i in 0..min(values.size, weights.size) {
     overflows(values[i], amount, weights[i], weights.sum())
   }
 }

@@ -12,7 +12,7 @@ type Outlines = List<Outline> where 1 <= it.size <= 3
 // Small values make ties, zeros and cells that cancel out. Wide ones reach the ends of the range.
 type Small = Int where -4 <= it <= 4
 type Value = small(Small) | wide(Int)
-type Target = near(Small) | exactly(Value) | multiple(Int, u8)
+type Target = near(Small) | exactly(Value) | multiple(Int, u8) | product(Int, Int)
 
 // A u16 picks one of the table's addresses.
 type Step = fill(u16, List<Value>) | lock(u16) | unlock(u16) | write(u16, Target, Spread)
@@ -39,6 +39,7 @@ fn Model.indexes_under(self, address: [Text]) -> List<Int> {
 }
 
 fn Model.written(self, address: [Text], total: i128, spread: Spread) -> Model fails Refusal {
+  if total.abs() > i128(1 << 62) * (1 << 49) { fail :out_of_range }
   difference = total - @total(address)
   if difference == 0 { return self }
   free = @indexes_under(address).filter(i => not @cells[i].is_locked)
@@ -203,6 +204,7 @@ test "a table agrees with a plain list of cells" (
           :near(offset) => model.total(address) + offset
           :exactly(value) => value.number()
           :multiple(value, times) => i128(value) * times
+          :product(a, b) => i128(a) * b
         }
 
         check_write(edit table, edit model, address, total, spread)
