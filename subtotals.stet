@@ -6,7 +6,9 @@
 
 pub module
 
-must only panic explicitly
+must not panic
+must terminate
+must be proved
 
 import ./src/address as addresses { is_first_mistake, is_known, locate }
 import ./src/axis

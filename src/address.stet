@@ -43,13 +43,14 @@ pub fn locate(axes: [Axis], address: [Text]) -> Int fails AddressError {
 }
 
 pub fn address_of(axes: [Axis], subtotal: Int) -> List<Text> {
+  require axes.size <= grid.max_axes
   proved require 0 <= subtotal < grid.subtotal_count(axes)
   claim is_named(axes, subtotal, result)
   claim terminates
+  decreases axes.size
 
   axis = axes.last() else return []
 
-  // allow(deep-input): a grid that fits has at most 48 axes.
   var address = address_of(axes[..axes.size - 1], subtotal / axis.member_count())
   address.push(axis.name_of(subtotal % axis.member_count()))
   address

@@ -33,6 +33,7 @@ pub fn Snapshot.new(subtotals: [i128], take watched: List<Int>) -> Snapshot {
 }
 
 pub fn Snapshot.changes(self, axes: [Axis], written: Int, now: [i128]) -> Changes {
+  proved require axes.size <= grid.max_axes
   proved require now.size == grid.subtotal_count(axes) and now.size == @all.size
   proved require every subtotal in 0..now.size {
     @watched.has(subtotal) or now[subtotal] == @all[subtotal]

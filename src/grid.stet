@@ -11,6 +11,10 @@ import ./axis { Axis, is_ascending_below }
 // This is the most items that a list can have.
 const max_subtotals = 1 << 48
 
+// Each axis has two members or more, so a grid that fits has no more axes than this. That limits
+// the depth of every recursion over them.
+pub const max_axes = 48
+
 // Returns the number of cells and of subtotals, or none if no list could hold that many.
 pub fn measure(axes: [Axis]) -> (Size, Size)? {
   claim (result is not none) == fits(axes)
@@ -36,34 +40,37 @@ pub fn measure(axes: [Axis]) -> (Size, Size)? {
 
 // Returns the cells that a subtotal adds up, in order of position.
 pub fn cells_under(axes: [Axis], subtotal: Int) -> List<Int> {
+  require axes.size <= max_axes
   proved require fits(axes) and 0 <= subtotal < subtotal_count(axes)
   claim is_ascending_below(result, cell_count(axes))
   claim every cell: Int { result.has(cell) == covers(axes, subtotal, cell) }
   claim terminates
+  decreases axes.size
 
   axis = axes.last() else return [0]
 
-  // allow(deep-input): a grid that fits has at most 48 axes, since each has two members or more.
   outer = cells_under(axes[..axes.size - 1], subtotal / axis.member_count())
   combine(outer, axis.positions_in(subtotal % axis.member_count()), axis.position_count())
 }
 
 // Returns the subtotals that a cell counts toward.
 pub fn subtotals_over(axes: [Axis], cell: Int) -> List<Int> {
+  require axes.size <= max_axes
   proved require fits(axes) and 0 <= cell < cell_count(axes)
   claim is_ascending_below(result, subtotal_count(axes))
   claim every subtotal: Int { result.has(subtotal) == covers(axes, subtotal, cell) }
   claim terminates
+  decreases axes.size
 
   axis = axes.last() else return [0]
 
-  // allow(deep-input): a grid that fits has at most 48 axes.
   outer = subtotals_over(axes[..axes.size - 1], cell / axis.position_count())
   combine(outer, axis.members_over(cell % axis.position_count()), axis.member_count())
 }
 
 // Returns the subtotals that have a cell in common with this one.
 pub fn subtotals_overlapping(axes: [Axis], subtotal: Int) -> List<Int> {
+  require axes.size <= max_axes
   proved require fits(axes) and 0 <= subtotal < subtotal_count(axes)
   claim is_ascending_below(result, subtotal_count(axes))
   claim every other: Int {
@@ -73,10 +80,10 @@ pub fn subtotals_overlapping(axes: [Axis], subtotal: Int) -> List<Int> {
   }
 
   claim terminates
+  decreases axes.size
 
   axis = axes.last() else return [0]
 
-  // allow(deep-input): a grid that fits has at most 48 axes.
   outer = subtotals_overlapping(axes[..axes.size - 1], subtotal / axis.member_count())
   combine(outer, axis.members_overlapping(subtotal % axis.member_count()), axis.member_count())
 }
@@ -164,4 +171,11 @@ pub proof fn more_axes_make_more_subtotals(axes: [Axis], count: Int) {
   claim subtotal_count(axes[..count]) <= subtotal_count(axes)
 
   if count < axes.size { more_axes_make_more_subtotals(axes[..axes.size - 1], count) }
+}
+
+pub proof fn each_axis_doubles_the_subtotals(axes: [Axis]) {
+  claim subtotal_count(axes) >= 1 << axes.size
+  claim if fits(axes) { axes.size <= max_axes }
+
+  if axes.size > 0 { each_axis_doubles_the_subtotals(axes[..axes.size - 1]) }
 }

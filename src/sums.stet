@@ -13,7 +13,7 @@ pub type Sums {
   pub readonly cells: List<Int>,
   pub readonly subtotals: List<i128>,
 }
-  claim grid.fits(@axes)
+  claim grid.fits(@axes) and @axes.size <= grid.max_axes
   claim @cells.size == grid.cell_count(@axes) and @subtotals.size == grid.subtotal_count(@axes)
   claim every subtotal in @subtotals { -max_sum <= subtotal <= max_sum }
   // Every subtotal is the exact sum of its cells.
@@ -29,6 +29,7 @@ pub fn Sums.zeros(axes: [Axis]) -> Sums? {
   }
 
   (cell_count, subtotal_count) = try grid.measure(axes)
+  proof grid.each_axis_doubles_the_subtotals(axes)
   Sums { axes, cells: List.filled(cell_count, 0), subtotals: List.filled(subtotal_count, i128(0)) }
 }
 
