@@ -7,17 +7,16 @@ import big { Integer }
 // No two Ints are this far apart, so no cell could absorb a larger share.
 const max_share: i128 = 0x1_0000_0000_0000_0000
 
+// Rounding can take a share one unit past the limit.
+pub type Share = i128 where -max_share - 1 <= it <= max_share + 1
+
 pub type ShareProblem = weights_add_up_to_zero | share_too_large
 
 // Divides an amount in proportion to the weights. A negative amount is divided as the positive one
 // would be, so that taking units away favors the same positions as handing them out.
-pub fn divide(amount: i128, weights: [Int]) -> List<i128> fails ShareProblem {
+pub fn divide(amount: i128, weights: [Int]) -> List<Share> fails ShareProblem {
   require amount > i128.min_value()
   claim if succeeds { result.size == weights.size and result.sum() == amount }
-  claim if succeeds {
-    every share in result { -max_share - 1 <= share <= max_share + 1 }
-  }
-
   claim if succeeds { is_fair(amount, weights, result) }
   claim (fails :weights_add_up_to_zero) == (weights.sum() == 0)
   claim if fails :share_too_large {
@@ -56,7 +55,7 @@ spec fn goes_first(remainder: Int, at: Int, other_remainder: Int, other_at: Int)
   remainder > other_remainder or (remainder == other_remainder and at < other_at)
 }
 
-fn largest_remainder(amount: i128, parts: [i128], whole: i128) -> List<i128> fails ShareProblem {
+fn largest_remainder(amount: i128, parts: [i128], whole: i128) -> List<Share> fails ShareProblem {
   require whole > 0
   proved require whole == parts.sum() and amount >= 0
   claim if succeeds { result.size == parts.size and result.sum() == amount }
@@ -69,7 +68,7 @@ fn largest_remainder(amount: i128, parts: [i128], whole: i128) -> List<i128> fai
     fails :share_too_large and any part in parts { is_too_large(amount, part, whole) }
   }
 
-  var shares = List<i128>(), remainders = List<i128>()
+  var shares = List<Share>(), remainders = List<i128>()
   for at, part in parts {
     invariant shares.size == at and remainders.size == at
     invariant shares.sum() * whole + remainders.sum() == amount * parts[..at].sum()
@@ -134,7 +133,7 @@ fn wide_share(amount: i128, part: i128, whole: i128) -> (i128, i128)? {
 }
 
 // Adds a unit to each of the shares with the largest remainders.
-fn hand_out(units: Int, remainders: [i128], edit shares: List<i128>) {
+fn hand_out(units: Int, remainders: [i128], edit shares: List<Share>) {
   proved require shares.size == remainders.size
   proved require 0 <= units <= remainders.count(remainder => remainder > 0)
   proved require every share in shares { share <= max_share }
