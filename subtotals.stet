@@ -15,7 +15,7 @@ import ./src/axis
 import ./src/changes { Outcome, Snapshot }
 import ./src/grid
 import ./src/spread as spreading { absorb, is_justified, is_spread_fairly }
-import ./src/sums { Sums, max_sum, sum_under }
+import ./src/sums { Sums, max_sum, sum_of_listed_cells, sum_under }
 
 pub type Member = axis.Member
 pub type Axis = axis.Axis
@@ -90,6 +90,12 @@ pub fn Table.cells(self, address: [Text]) -> List<Int> fails AddressError {
   claim if succeeds {
     result
       == grid.cells_under(@sums.axes, locate(@sums.axes, address)).map(cell => @sums.cells[cell])
+  }
+
+  // They add up to the total that's read there.
+  claim if succeeds { result.sum() == @total(address) } by {
+    subtotal = locate(@sums.axes, address)
+    sum_of_listed_cells(@sums.axes, @sums.cells, subtotal, grid.cells_under(@sums.axes, subtotal))
   }
 
   @sums.values_of(@cells_under(address))

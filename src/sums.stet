@@ -125,6 +125,24 @@ spec fn contribution(axes: [Axis], cells: [Int], subtotal: Int, cell: Int) -> In
   if 0 <= cell < cells.size and grid.covers(axes, subtotal, cell) { cells[cell] } else { 0 }
 }
 
+// Adding up a list of the cells that a subtotal covers gives the same sum.
+pub proof fn sum_of_listed_cells(axes: [Axis], cells: [Int], subtotal: Int, listed: [Int]) {
+  require is_ascending_below(listed, cells.size)
+  require every cell in 0..cells.size { listed.has(cell) == grid.covers(axes, subtotal, cell) }
+  claim listed.map(cell => cells[cell]).sum() == sum_under(axes, cells, subtotal)
+
+  all = range_list(0, cells.size)
+  covered = all.filter(cell => grid.covers(axes, subtotal, cell))
+  prove every cell in listed { all[cell] == cell and all.has(cell) }
+  prove every cell in listed { covered.has(cell) }
+  prove every cell in covered { listed.has(cell) }
+  same_members_sorted(listed, covered, (a, b) => a < b)
+  prove covered.sum(cell => contribution(axes, cells, subtotal, cell))
+    == sum_under(axes, cells, subtotal)
+  prove listed.map(cell => cells[cell]).sum()
+    == listed.sum(cell => contribution(axes, cells, subtotal, cell))
+}
+
 proof fn one_cell_changes(axes: [Axis], cells: [Int], subtotal: Int, cell: Int, value: Int) {
   require 0 <= cell < cells.size
   claim sum_under(axes, cells.with_item_at(cell, value), subtotal)
