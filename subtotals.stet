@@ -13,6 +13,7 @@ must be proved
 import ./src/address as addresses { is_first_mistake, is_known, locate }
 import ./src/axis
 import ./src/changes { Outcome, Snapshot }
+import ./src/described { address_of_cell, addresses_under }
 import ./src/grid
 import ./src/spread as spreading { absorb, is_justified, is_spread_fairly }
 import ./src/sums { Sums, max_sum, sum_of_listed_cells, sum_under }
@@ -89,7 +90,7 @@ pub fn Table.cells(self, address: [Text]) -> List<Int> fails AddressError {
   claim if fails error { is_first_mistake(error, @sums.axes, address) }
   claim if succeeds {
     result
-      == grid.cells_under(@sums.axes, locate(@sums.axes, address)).map(cell => @sums.cells[cell])
+      == grid.cells_in_order(@sums.axes, locate(@sums.axes, address)).map(cell => @sums.cells[cell])
   }
 
   // They add up to the total that's read there.
@@ -280,4 +281,35 @@ spec fn Table.forbids(self, cell: Int, value: Int) -> Bool {
 // Whether the table's cells could add up to a total, if they were all free to take any value.
 spec fn Table.could_hold(self, total: Int) -> Bool {
   @sums.cells.size * Int.min_value() <= total <= @sums.cells.size * Int.max_value()
+}
+
+// The values that `cells` returns are those of the cells that the caller described, each read by
+// its own address.
+pub proof fn cells_are_those_described(table: Table, address: [Text]) {
+  spec axes = table.sums.axes
+
+  require is_known(axes, address)
+
+  spec under = addresses_under(axes, address)
+  claim table.cells(address).size == under.size
+  claim every cell: List<Text> {
+    every i in 0..under.size {
+      if cell == under[i] { table.cells(cell) == [table.cells(address)[i]] }
+    }
+  }
+
+  subtotal = locate(axes, address)
+  described.cells_are_as_described(axes, subtotal, address)
+  listed = grid.cells_in_order(axes, subtotal)
+  prove under == listed.map(cell => address_of_cell(axes, cell))
+  prove every own: List<Text> {
+    every cell in listed {
+      if own == address_of_cell(axes, cell) { table.cells(own) == [table.sums.cells[cell]] }
+    }
+  } by {
+    described.cell_is_known(axes, cell)
+    described.cell_stands_alone(axes, cell, locate(axes, own))
+  }
+
+  prove table.cells(address) == listed.map(cell => table.sums.cells[cell])
 }

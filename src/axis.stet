@@ -203,6 +203,7 @@ internal fn Axis.positions_in(self, member: Size) -> List<Int> {
   require member < @member_count()
   claim is_ascending_below(result, @position_count())
   claim every position: Int { result.has(position) == @includes(member, position) }
+  claim result == @span(member)
 
   Group { first, end, .. } = @members[member]
   positions = List.filled_by(end - first, at => first + at)
@@ -259,6 +260,20 @@ internal spec fn Axis.has_name(self, name: Str) -> Bool {
   @entries().any(entry => entry.name == name)
 }
 
+// The names of the positions that a name stands for, in order.
+internal spec fn Axis.positions_under(self, name: Str) -> [Text] {
+  entry = @entries().first_where(entry => entry.name == name) else return []
+  entry.positions
+}
+
+// The numbers of the positions that a member includes, in order.
+internal spec fn Axis.span(self, member: Int) -> [Int] {
+  claim every position in result { 0 <= position < @position_count() }
+
+  group = @members.get(member) else return []
+  range_list(group.first, group.end)
+}
+
 internal spec fn Axis.includes(self, member: Int, position: Int) -> Bool {
   claim if result {
     0 <= member < @member_count() and 0 <= position < @position_count()
@@ -286,4 +301,24 @@ spec fn holds(members: [Group], member: Int, position: Int) -> Bool {
 spec fn lists_members_over(numbers: [Int], members: [Group], position: Int) -> Bool {
   is_ascending_below(numbers, members.size)
     and every member in 0..members.size { numbers.has(member) == holds(members, member, position) }
+}
+
+internal proof fn span_is_as_described(axis: Axis, member: Size) {
+  require member < axis.member_count()
+  claim axis.positions_under(axis.name_of(member))
+    == axis.span(member).map(position => axis.positions()[position])
+
+  prove every other in 0..axis.member_count() {
+    if axis.entries()[other].name == axis.name_of(member) { other == member }
+  }
+
+  prove axis.entries()[member].name == axis.name_of(member)
+  prove axis.positions_under(axis.name_of(member)) == axis.entries()[member].positions
+}
+
+// The member with a position's name is that position alone.
+internal proof fn position_stands_alone(axis: Axis, position: Int, member: Size) {
+  require 0 <= position < axis.position_count(), member < axis.member_count()
+  require axis.name_of(member) == axis.positions()[position]
+  claim axis.span(member) == [position]
 }

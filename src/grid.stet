@@ -44,6 +44,7 @@ pub fn cells_under(axes: [Axis], subtotal: Int) -> List<Int> {
   proved require fits(axes) and 0 <= subtotal < subtotal_count(axes)
   claim is_ascending_below(result, cell_count(axes))
   claim every cell: Int { result.has(cell) == covers(axes, subtotal, cell) }
+  claim result == cells_in_order(axes, subtotal)
   claim terminates
   decreases axes.size
 
@@ -110,11 +111,16 @@ fn combine(outer: [Int], digits: [Int], base: Size) -> List<Int> {
     result.has(n) == (n >= 0 and outer.has(n / base) and digits.has(n % base))
   }
 
+  claim result == combined(outer, digits, base)
+
   var numbers = List<Int>()
   for i, high in outer {
     invariant is_ascending_below(numbers, max_subtotals)
+    invariant numbers == combined(outer[..i], digits, base)
 
     for j, digit in digits {
+      invariant numbers
+        == combined(outer[..i], digits, base) + digits[..j].map(low => high * base + low)
       invariant every n: Int {
         numbers.has(n)
           == (n >= 0
@@ -142,6 +148,18 @@ pub spec fn covers(axes: [Axis], subtotal: Int, cell: Int) -> Bool {
     and cell >= 0
     and axis.includes(subtotal % members, cell % positions)
     and covers(axes[..axes.size - 1], subtotal / members, cell / positions)
+}
+
+pub spec fn cells_in_order(axes: [Axis], subtotal: Int) -> [Int] {
+  claim every cell in result { 0 <= cell < cell_count(axes) }
+
+  axis = axes.last() else return [0]
+  outer = cells_in_order(axes[..axes.size - 1], subtotal / axis.member_count())
+  combined(outer, axis.span(subtotal % axis.member_count()), axis.position_count())
+}
+
+pub spec fn combined(outer: [Int], digits: [Int], base: Int) -> [Int] {
+  outer.flat_map(high => digits.map(low => high * base + low))
 }
 
 pub spec fn has_only_positions(axes: [Axis], subtotal: Int) -> Bool {
