@@ -187,6 +187,13 @@ pub fn Table.write(edit self, address: [Text], total: i128, spread: Spread) -> C
     }.is_reported_by(result)
   }
 
+  // Each change can be read at its address.
+  claim if succeeds {
+    every change in result.cells + result.totals {
+      (old self).total(change.address) == change.before and @total(change.address) == change.after
+    }
+  }
+
   subtotal = locate(@sums.axes, address)
 
   // No cells add up to more than this, and the difference might not fit in an i128.

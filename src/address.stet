@@ -26,6 +26,14 @@ pub fn locate(axes: [Axis], address: [Text]) -> Int fails AddressError {
     0 <= result < grid.subtotal_count(axes) and is_named(axes, result, address)
   }
 
+  // A subtotal's own address leads back to it.
+  claim every named: Int {
+    if is_named(axes, named, address) { succeeds and result == named }
+  } by {
+    named_is_known(axes, named, address)
+    if succeeds { names_one_subtotal(axes, named, result, address) }
+  }
+
   if address.size != axes.size { fail :wrong_length(address.size, axes.size) }
 
   var subtotal = 0
@@ -81,4 +89,34 @@ pub spec fn is_named(axes: [Axis], subtotal: Int, address: [Text]) -> Bool {
   subtotal >= 0
     and axis.name_of(subtotal % axis.member_count()) == name
     and is_named(axes[..axes.size - 1], subtotal / axis.member_count(), address[..address.size - 1])
+}
+
+proof fn named_is_known(axes: [Axis], subtotal: Int, address: [Text]) {
+  require is_named(axes, subtotal, address)
+  claim is_known(axes, address)
+
+  if axes.last() is some(axis) {
+    named_is_known(
+      axes[..axes.size - 1],
+      subtotal / axis.member_count(),
+      address[..address.size - 1],
+    )
+    prove axis.entries()[subtotal % axis.member_count()].name == address[address.size - 1]
+  }
+}
+
+proof fn names_one_subtotal(axes: [Axis], one: Int, other: Int, address: [Text]) {
+  require is_named(axes, one, address), is_named(axes, other, address)
+  claim one == other
+
+  if axes.last() is some(axis) {
+    members = axis.member_count()
+    names_one_subtotal(
+      axes[..axes.size - 1],
+      one / members,
+      other / members,
+      address[..address.size - 1],
+    )
+    prove one % members == other % members
+  }
 }
