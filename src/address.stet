@@ -101,7 +101,6 @@ proof fn named_is_known(axes: [Axis], subtotal: Int, address: [Text]) {
       subtotal / axis.member_count(),
       address[..address.size - 1],
     )
-    prove axis.entries()[subtotal % axis.member_count()].name == address[address.size - 1]
   }
 }
 
@@ -117,6 +116,5 @@ proof fn names_one_subtotal(axes: [Axis], one: Int, other: Int, address: [Text])
       other / members,
       address[..address.size - 1],
     )
-    prove one % members == other % members
   }
 }

@@ -28,18 +28,16 @@ pub fn Member.group(name: Str, members: [Member]) -> Member {
 
   var positions = List<Text>(), groups = List<Group>()
   for at, member in members {
-    invariant positions == positions_of(members[..at])
     invariant every group in groups { group.first <= group.end <= positions.size }
     invariant entries_of(groups, positions) == groups_of(members[..at])
 
     start = positions.size
     spec done = entries_of(groups, positions)
     positions.extend(member.positions)
-    prove entries_of(groups, positions) == done
     for i, inner in member.groups {
-      invariant every group in groups { group.first <= group.end <= positions.size }
       invariant entries_of(groups, positions) == done + member.entries()[..i]
 
+      // An inner group moves along by as much as its positions did, so it holds the same ones.
       prove positions[start + inner.first..start + inner.end]
         == member.positions[inner.first..inner.end]
       groups.push(Group { name: inner.name, first: start + inner.first, end: start + inner.end })
@@ -133,8 +131,6 @@ pub fn Axis.new(name: Str, members: [Member]) -> Axis fails AxisError {
   })
 
   all = singles + whole.groups
-  prove all[..singles.size].map(member => member.name) == positions
-  prove entries_of(all, positions) == described
   prove all.map(member => member.name) == names
   Axis {
     name,
@@ -160,7 +156,6 @@ fn number_names(members: [Group]) -> Map<Text, Size> fails AxisError {
   var numbers = Map<Text, Size>()
   for number, member in members {
     invariant every name, n in numbers { n < number and members[n].name == name }
-    invariant every n in 0..number { numbers.get(members[n].name) == n }
 
     if numbers.put(member.name, number) is not none { fail :duplicate_name(member.name) }
   }
@@ -307,18 +302,4 @@ internal proof fn span_is_as_described(axis: Axis, member: Size) {
   require member < axis.member_count()
   claim axis.positions_under(axis.name_of(member))
     == axis.span(member).map(position => axis.positions()[position])
-
-  prove every other in 0..axis.member_count() {
-    if axis.entries()[other].name == axis.name_of(member) { other == member }
-  }
-
-  prove axis.entries()[member].name == axis.name_of(member)
-  prove axis.positions_under(axis.name_of(member)) == axis.entries()[member].positions
-}
-
-// The member with a position's name is that position alone.
-internal proof fn position_stands_alone(axis: Axis, position: Int, member: Size) {
-  require 0 <= position < axis.position_count(), member < axis.member_count()
-  require axis.name_of(member) == axis.positions()[position]
-  claim axis.span(member) == [position]
 }

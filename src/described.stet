@@ -2,7 +2,7 @@
 // stand for what the caller described. It has no code that runs.
 
 import ./address { is_known, is_named }
-import ./axis { Axis, position_stands_alone, span_is_as_described }
+import ./axis { Axis, span_is_as_described }
 import ./grid { cell_count, cells_in_order, combined }
 
 // The addresses of the cells under an address: every mix of the positions that its names were
@@ -61,9 +61,6 @@ proof fn combining_mixes_names(axes: [Axis], outer: [Int], positions: [Int]) {
   if outer.last() is some(high) {
     combining_mixes_names(axes, outer[..outer.size - 1], positions)
     start = address_of_cell(axes[..axes.size - 1], high)
-    prove every low in positions {
-      address_of_cell(axes, high * axis.position_count() + low) == start + [axis.positions()[low]]
-    }
 
     prove positions
         .map(low => high * axis.position_count() + low)
@@ -83,7 +80,6 @@ pub proof fn cell_stands_alone(axes: [Axis], cell: Int, subtotal: Int) {
       cell / axis.position_count(),
       subtotal / axis.member_count(),
     )
-    position_stands_alone(axis, cell % axis.position_count(), subtotal % axis.member_count())
   }
 }
 

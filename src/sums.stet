@@ -135,10 +135,7 @@ pub proof fn sum_of_listed_cells(axes: [Axis], cells: [Int], subtotal: Int, list
   covered = all.filter(cell => grid.covers(axes, subtotal, cell))
   prove every cell in listed { all[cell] == cell and all.has(cell) }
   prove every cell in listed { covered.has(cell) }
-  prove every cell in covered { listed.has(cell) }
   same_members_sorted(listed, covered, (a, b) => a < b)
-  prove covered.sum(cell => contribution(axes, cells, subtotal, cell))
-    == sum_under(axes, cells, subtotal)
   prove listed.map(cell => cells[cell]).sum()
     == listed.sum(cell => contribution(axes, cells, subtotal, cell))
 }
