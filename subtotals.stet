@@ -62,7 +62,7 @@ LockedCell is Shown {
 
 // Every cell starts at 0, and unlocked.
 pub fn Table.new(axes: [Axis]) -> Table fails TooLarge {
-  claim succeeds == grid.fits(axes)
+  claim succeeds == (grid.subtotal_count(axes) <= 1 << 48)
   claim if succeeds {
     identical(result.sums.axes, axes)
       and result.sums.cells.all(value => value == 0)
