@@ -20,6 +20,10 @@
 5. Each cell gets its share to within one unit. Leftover units go to the largest remainders, and
    between equal remainders to the earlier position.
 6. A write tells me of every cell and every other total that changed, and of nothing else.
+7. A group stands for the positions that I described, in that order. Every name that I gave is
+   found, and any other address is refused.
+8. A fill changes only the cells under its address, and a refused one changes nothing.
+9. No call panics, whatever I pass it.
 
 ## Other rules
 - Locking a group locks its cells, and doesn't hold its total while they move. Unlocking any address
@@ -28,7 +32,8 @@
 - A group may be empty. Its total is 0, and it counts as locked, since no cell could absorb a write.
 - The axes and their groups are fixed once a table is made.
 - A table with no axes is one cell, whose address is the empty list.
-- `fill` is for loading values, and returns no list of changes.
+- `fill` is for loading values, and returns no list of changes. It checks the address, then the
+  number of values, and then the locks.
 - A total beyond ±2^111, which no table's cells add up to, is refused as `:out_of_range` even where
   the cells are all locked or cancel out.
 - Changed cells are listed in order of position. Changed totals are in the same order, with each

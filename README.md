@@ -69,7 +69,7 @@ Writing the value that a total already has always succeeds. Any other write may 
 |-|-|
 | `:all_locked` | There's no unlocked cell under the address. |
 | `:no_proportions` | The spread is `:in_proportion`, and the unlocked cells cancel out, as 5 and -5 do. |
-| `:out_of_range` | A cell's share would take it outside the range of an `Int`. |
+| `:out_of_range` | A cell's share would take it outside the range of an `Int`. A total beyond ±2^111, which no table could hold, always gets this refusal. |
 
 ## Size and speed
 Every total is stored, so reading one needs no adding up. That takes 16 bytes for each possible
@@ -79,19 +79,41 @@ cells, writing one cell took about 2 µs. Writing the grand total took about 0.6
 peaked at 500 MB with the 1.9 million changes that this returned.
 
 ## What's proved
-These hold for every table, and every call that returns or fails:
-- Every total is the exact sum of its cells.
+These hold for every input:
+- A group holds the positions that you described, in that order, at any depth, and an axis has just
+  those members. An axis is only refused if it has no positions or uses a name twice, and a table
+  only if it's above the size limit.
+- Every call accepts an address that has one of each axis's names. Any other address gets an
+  `AddressError`, which gives its wrong length or its first unknown name.
+- `cells` returns the cells that you described as being under an address, in order of position.
+- Every total is the exact sum of those cells.
+- `fill` sets those cells and no others. Given a known address, it's refused just when the number of
+  values is wrong, or one would change a locked cell, and `LockedCell` has the index of the first.
+- `lock` and `unlock` affect just the cells under their address, and nothing else changes which
+  cells are locked. `is_locked` is true just when they're all locked. A locked cell never changes.
 - A written total reads back exactly, and only the unlocked cells under it have moved.
-- A locked cell never changes, and only `lock` and `unlock` change which cells are locked.
 - Each cell's share is less than a unit from its exact share. Leftover units go to the largest
   remainders, with ties settled by position.
-- A write to a known address is only refused for one of the three reasons above, or for a total so
-  large that no cells could hold it. The table is then unchanged.
-- A write returns exactly the cells and the other totals that changed, once each, with their
-  addresses and their values before and after.
+- A write to a known address is only refused as the table of refusals says, and the reason that it
+  gives is true.
+- A write returns exactly the cells and the other totals that changed, once each. `total` reads each
+  one's `before` at its address before the write, and its `after` afterward.
+- A call that fails changes nothing.
+- No call panics or runs forever.
 
-The proofs start from a finished `Axis`. It's only tested that an axis has the positions, order and
-groups that you described, and that each of its names is found. So are `is_locked`, when `fill` is
-refused, and that `fill` leaves other cells alone. tests/model.tests checks those and the rules
-above against a plain list of cells, on generated hierarchies, with values up to both ends of an
-`Int`'s range. A few additions in working out the shares are checked for overflow at run time.
+The proofs don't cover running out of memory, which a table can do far below the size limit, or a
+caller that has already used up the stack. They take as given the claims of Stet's own library,
+including `big`, which works out the very large shares.
+
+Some indexes and arithmetic keep their run-time checks, though they're proved never to fail. A
+program that imports the package doesn't inherit that proof, so it can't say `must not panic` in a
+file that calls a table. It can say `must only panic explicitly`.
+
+## What's only tested
+- That the lists of changes are in the order that NOTES.md gives.
+- The wording of each failure.
+- That a plan of 1.2 million cells works. test/large_plan.stet prints its times, and sets no limit
+  on them. Its memory was measured by hand.
+
+tests/model.tests also compares a table with a plain list of cells, on generated hierarchies and
+calls, with values up to both ends of an `Int`'s range.
