@@ -165,3 +165,39 @@ fn hand_out(units: Int, remainders: [i128], edit shares: List<Share>) {
 pub spec fn is_too_large(amount: Int, weight: Int, whole: Int) -> Bool {
   (amount * weight).abs() > max_share * whole.abs()
 }
+
+// The rule leaves no choice, since only one list of shares is fair and adds up to a given sum.
+pub proof fn fair_shares_are_unique(amount: Int, weights: [Int], one: [Int], other: [Int]) {
+  require is_fair(amount, weights, one), is_fair(amount, weights, other), one.sum() == other.sum()
+  claim one == other
+
+  // If they differed, each list would round up a share that the other rounds down, and each of
+  // those two shares would have to go before the other.
+  some_item_is_larger(one, other)
+  some_item_is_larger(other, one)
+  whole = weights.sum()
+  prove every i in 0..one.size {
+    in_one = excess(amount, weights[i], whole, one[i])
+    in_other = excess(amount, weights[i], whole, other[i])
+    step = if amount < 0 { -whole.abs() } else { whole.abs() }
+    (if one[i] > other[i] { in_one == in_other + step } else { true })
+      and (if one[i] < other[i] { in_one == in_other - step } else { true })
+  }
+}
+
+proof fn some_item_is_larger(one: [Int], other: [Int]) {
+  require one.size == other.size, one.sum() >= other.sum()
+  claim one == other or any i in 0..one.size { one[i] > other[i] }
+
+  if one.size > 0 {
+    last = one.size - 1
+    if one[last] <= other[last] { some_item_is_larger(one[..last], other[..last]) }
+  }
+}
+
+pub proof fn small_shares_are_not_too_large(amount: Int, weights: [Int], shares: [Int]) {
+  require every share in shares { -max_share < share < max_share }
+  claim if is_fair(amount, weights, shares) {
+    every weight in weights { not is_too_large(amount, weight, weights.sum()) }
+  }
+}

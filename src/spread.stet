@@ -2,7 +2,9 @@
 
 must only panic explicitly
 
-import ./shares { divide, is_fair }
+import ./shares {
+  divide, fair_shares_are_unique, is_fair, is_too_large, small_shares_are_not_too_large,
+}
 
 pub type Spread = evenly | in_proportion
 
@@ -33,9 +35,14 @@ pub fn absorb(values: [Int], amount: i128, spread: Spread) -> List<Int> fails Re
   shares = divide(amount, weights(values, spread)) catch problem {
     match problem {
       :weights_add_up_to_zero => fail :no_proportions
-      :share_too_large => fail :out_of_range
+      :share_too_large => {
+        proof no_cell_absorbs_a_huge_share(values, amount, spread)
+        fail :out_of_range
+      }
     }
   }
+
+  proof only_these_shares_are_fair(values, amount, spread, shares)
 
   var after = List<Int>()
   for at, value in values {
@@ -68,27 +75,16 @@ pub spec fn is_justified(refusal: Refusal, values: [Int], amount: Int, spread: S
     :all_locked => values.size == 0
     :no_proportions =>
       spread is :in_proportion and values.sum() == 0 and values.any(value => value != 0)
-    :out_of_range => is_out_of_range(values, amount, weights_of(values, spread))
+    :out_of_range => is_out_of_range(values, amount, spread)
   }
 }
 
-// Whether some cell's exact share would take it outside an Int's range. Weights that add up to zero
-// give no shares.
-spec fn is_out_of_range(values: [Int], amount: Int, weights: [Int]) -> Bool {
-  weights.sum() != 0 and any i in 0..min(values.size, weights.size) {
-    overflows(values[i], amount, weights[i], weights.sum())
+// Whether no list of Ints holds a fair spread of the amount. Weights that add up to zero give no
+// shares, which is a different refusal.
+spec fn is_out_of_range(values: [Int], amount: Int, spread: Spread) -> Bool {
+  weights_of(values, spread).sum() != 0 and every after: List<Int> {
+    not (after.sum() == values.sum() + amount and is_spread_fairly(values, amount, spread, after))
   }
-}
-
-spec fn overflows(value: Int, amount: Int, weight: Int, whole: Int) -> Bool {
-  // This is the cell's exact new value, times the size of `whole`.
-  scaled = if whole < 0 {
-    -(value * whole + amount * weight)
-  } else {
-    value * whole + amount * weight
-  }
-
-  scaled < Int.min_value() * whole.abs() or scaled > Int.max_value() * whole.abs()
 }
 
 spec fn weights_of(values: [Int], spread: Spread) -> [Int] {
@@ -97,4 +93,27 @@ spec fn weights_of(values: [Int], spread: Spread) -> [Int] {
 
 spec fn gains(before: [Int], after: [Int]) -> [Int] {
   range_list(0, min(before.size, after.size)).map(i => after[i] - before[i])
+}
+
+proof fn only_these_shares_are_fair(values: [Int], amount: Int, spread: Spread, shares: [Int]) {
+  require is_fair(amount, weights_of(values, spread), shares), shares.sum() == amount
+  claim every after: List<Int> {
+    if after.sum() == values.sum() + amount and is_spread_fairly(values, amount, spread, after) {
+      gains(values, after) == shares
+    }
+  } by {
+    fair_shares_are_unique(amount, weights_of(values, spread), gains(values, after), shares)
+  }
+}
+
+proof fn no_cell_absorbs_a_huge_share(values: [Int], amount: Int, spread: Spread) {
+  spec weights = weights_of(values, spread)
+
+  require every value in values { Int.min_value() <= value <= Int.max_value() }
+  require any weight in weights { is_too_large(amount, weight, weights.sum()) }
+
+  claim every after: List<Int> { not is_spread_fairly(values, amount, spread, after) } by {
+    prove every gain in gains(values, after) { -(1 << 64) < gain < 1 << 64 }
+    small_shares_are_not_too_large(amount, weights, gains(values, after))
+  }
 }
