@@ -175,14 +175,6 @@ pub proof fn fair_shares_are_unique(amount: Int, weights: [Int], one: [Int], oth
   // those two shares would have to go before the other.
   some_item_is_larger(one, other)
   some_item_is_larger(other, one)
-  whole = weights.sum()
-  prove every i in 0..one.size {
-    in_one = excess(amount, weights[i], whole, one[i])
-    in_other = excess(amount, weights[i], whole, other[i])
-    step = if amount < 0 { -whole.abs() } else { whole.abs() }
-    (if one[i] > other[i] { in_one == in_other + step } else { true })
-      and (if one[i] < other[i] { in_one == in_other - step } else { true })
-  }
 }
 
 proof fn some_item_is_larger(one: [Int], other: [Int]) {
@@ -192,12 +184,5 @@ proof fn some_item_is_larger(one: [Int], other: [Int]) {
   if one.size > 0 {
     last = one.size - 1
     if one[last] <= other[last] { some_item_is_larger(one[..last], other[..last]) }
-  }
-}
-
-pub proof fn small_shares_are_not_too_large(amount: Int, weights: [Int], shares: [Int]) {
-  require every share in shares { -max_share < share < max_share }
-  claim if is_fair(amount, weights, shares) {
-    every weight in weights { not is_too_large(amount, weight, weights.sum()) }
   }
 }

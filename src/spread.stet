@@ -2,9 +2,7 @@
 
 must only panic explicitly
 
-import ./shares {
-  divide, fair_shares_are_unique, is_fair, is_too_large, small_shares_are_not_too_large,
-}
+import ./shares { divide, fair_shares_are_unique, is_fair, is_too_large }
 
 pub type Spread = evenly | in_proportion
 
@@ -114,6 +112,5 @@ proof fn no_cell_absorbs_a_huge_share(values: [Int], amount: Int, spread: Spread
 
   claim every after: List<Int> { not is_spread_fairly(values, amount, spread, after) } by {
     prove every gain in gains(values, after) { -(1 << 64) < gain < 1 << 64 }
-    small_shares_are_not_too_large(amount, weights, gains(values, after))
   }
 }

@@ -136,8 +136,6 @@ pub proof fn sum_of_listed_cells(axes: [Axis], cells: [Int], subtotal: Int, list
   prove every cell in listed { all[cell] == cell and all.has(cell) }
   prove every cell in listed { covered.has(cell) }
   same_members_sorted(listed, covered, (a, b) => a < b)
-  prove listed.map(cell => cells[cell]).sum()
-    == listed.sum(cell => contribution(axes, cells, subtotal, cell))
 }
 
 proof fn one_cell_changes(axes: [Axis], cells: [Int], subtotal: Int, cell: Int, value: Int) {
