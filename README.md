@@ -59,17 +59,19 @@ A cell is an `Int`, and may be negative. A total is an `i128`, so it can't overf
 
 ## How a write is spread
 `:evenly` gives each unlocked cell the same share of the difference. `:in_proportion` scales them
-all by the same factor, or spreads evenly if they're all zero. Each cell gets the whole units of its
-share, and the leftover units go to the largest remainders, or in a tie to the earlier position.
-Lowering a total takes units away in that same order.
+all by the same factor, or spreads evenly if they're all zero. Each cell's share is rounded down,
+and the leftover units go to the largest remainders, or in a tie to the earlier position. Where
+cells differ in sign a share can be negative, and -0.5 is then -1 with a remainder of 0.5. Lowering
+a total works out the shares for raising it by as much, and takes those away.
 
-Writing the value that a total already has always succeeds. Any other write may fail with a `Refusal`:
+Writing the value that a total already has always succeeds. Any other write may fail with a
+`Refusal`:
 
 | Refusal | When |
 |-|-|
 | `:all_locked` | There's no unlocked cell under the address. |
 | `:no_proportions` | The spread is `:in_proportion`, and the unlocked cells cancel out, as 5 and -5 do. |
-| `:out_of_range` | A cell's share would take it outside the range of an `Int`. A total beyond ±2^111, which no table could hold, always gets this refusal. |
+| `:out_of_range` | A cell's share, once it's rounded, would take it outside the range of an `Int`, even if other cells have room. A total beyond ±2^111, which no table could hold, always gets this refusal. |
 
 ## Size and speed
 Every total is stored, so reading one needs no adding up. That takes 16 bytes for each possible
@@ -77,6 +79,15 @@ address and 9 more for each cell, however many are zero. Changing a cell updates
 so three axes of three levels mean 27 additions. In test/large_plan.stet, which has 1.2 million
 cells, writing one cell took about 2 µs. Writing the grand total took about 0.6 s, and the program
 peaked at 500 MB with the 1.9 million changes that this returned.
+
+The levels of the axes multiply, so more axes cost far more. With a million cells on six axes of two
+to six levels, each cell is under 2,880 totals. Filling them all took 8 s, and writing the grand
+total took 12 s and returned 15 million changes.
+
+`TooLarge` doesn't protect you from a table that's too big for the machine. Four axes of 1,000
+positions are within its limit, and `Table.new` then runs out of memory, which ends the program. If
+your users choose the sizes, check them first, or call it inside `tasks.isolated` with a memory
+limit.
 
 ## What's proved
 These hold for every input:
