@@ -55,7 +55,8 @@ spec fn goes_first(remainder: Int, at: Int, other_remainder: Int, other_at: Int)
   remainder > other_remainder or (remainder == other_remainder and at < other_at)
 }
 
-fn largest_remainder(amount: i128, parts: [i128], whole: i128) -> List<Share> fails ShareProblem {
+pub fn largest_remainder(amount: i128, parts: [i128], whole: i128) -> List<Share>
+    fails ShareProblem {
   require whole > 0
   proved require whole == parts.sum() and amount >= 0
   claim if succeeds { result.size == parts.size and result.sum() == amount }
