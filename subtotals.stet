@@ -15,6 +15,7 @@ import ./src/axis
 import ./src/changes { Outcome, Snapshot }
 import ./src/described { address_of_cell, addresses_under }
 import ./src/grid
+import ./src/limits { Limits }
 import ./src/spread as spreading { absorb, is_justified, is_spread_fairly }
 import ./src/sums { Sums, max_sum, sum_of_listed_cells, sum_under }
 
@@ -159,9 +160,11 @@ pub fn Table.write(edit self, address: [Text], total: i128, spread: Spread) -> C
   claim if locate(@sums.axes, address) returns subtotal {
     free = (old self).unlocked_under(subtotal)
     before = (old @sums).values_of(free)
+    limits = free.map(_ => Limits {})
     difference = total - (old @sums.subtotals)[subtotal]
     if succeeds {
-      (difference == 0 or is_spread_fairly(before, difference, spread, @sums.values_of(free)))
+      (difference == 0
+          or is_spread_fairly(before, limits, difference, spread, @sums.values_of(free)))
         and every cell, value in old @sums.cells {
           (difference != 0 and free.has(cell)) or @sums.cells[cell] == value
         }
@@ -171,7 +174,7 @@ pub fn Table.write(edit self, address: [Text], total: i128, spread: Spread) -> C
         and if not (-(1 << 111) <= total <= 1 << 111) {
           refusal is :out_of_range and not @could_hold(total)
         } else {
-          is_justified(refusal, before, difference, spread)
+          is_justified(refusal, before, limits, difference, spread)
         }
     }
   }
@@ -202,7 +205,7 @@ pub fn Table.write(edit self, address: [Text], total: i128, spread: Spread) -> C
   if difference == 0 { return Changes {} }
 
   free = @unlocked_under(subtotal)
-  values = absorb(@sums.values_of(free), difference, spread)
+  values = absorb(@sums.values_of(free), free.map(_ => Limits {}), difference, spread)
   snapshot = Snapshot(@sums.subtotals, grid.subtotals_overlapping(@sums.axes, subtotal))
   @sums.set_each(free, values)
   snapshot.changes(@sums.axes, subtotal, @sums.subtotals)

@@ -180,11 +180,11 @@ test "cells that cancel out can be spread over evenly, but not in proportion" {
   expect table.cells(["Apr", "Tea"]) == [7, -3]
 }
 
-test "a write that would take a cell out of range changes nothing" {
+test "a write that the cells' range has no room for changes nothing" {
   var table = plan()
   most = Int.max_value()
   table.fill(["Jan", "Tea"], [0, most])
-  expect table.write(["Jan", "Tea"], i128(most) + 2, :evenly) fails :out_of_range
+  expect table.write(["Jan", "Tea"], i128(most) * 2 + 1, :evenly) fails :out_of_range
   expect table.write(
     ["Jan", "Tea"],
     each(i128.min_value(), i128.max_value()),
@@ -194,6 +194,9 @@ test "a write that would take a cell out of range changes nothing" {
 
   _ = table.write(["Jan", "Tea"], i128(most) + 1, :evenly)
   expect table.cells(["Jan", "Tea"]) == [1, most]
+
+  _ = table.write(["Jan", "Tea"], i128(most) * 2, :evenly)
+  expect table.cells(["Jan", "Tea"]) == [most, most]
 }
 
 test "a total that no table could hold is out of range, whatever else stands in its way" {
@@ -203,7 +206,7 @@ test "a total that no table could hold is out of range, whatever else stands in 
   sign = each(1, -1)
   limit: i128 = i128(1 << 62) * (1 << 49)
   expect table.write(["Jan", "Tea"], limit * sign, :evenly) fails :all_locked
-  expect table.write(["Apr", "Tea"], limit * sign, :in_proportion) fails :no_proportions
+  expect table.write(["Apr", "Tea"], limit * sign, :in_proportion) fails :out_of_range
   expect table.write(["Feb", "Tea"], limit * sign, each(Spread.all)) fails :out_of_range
 
   month = each("Jan", "Apr", "Feb")
@@ -263,6 +266,6 @@ test "each failure says what's wrong" {
   expect "{LockedCell { index: 1 }}" == "the value at index 1 would change a locked cell"
   expect "{Refusal.all_locked}" == "there is no unlocked cell under this total"
   expect "{Refusal.no_proportions}"
-    == "the unlocked cells cancel out, so they have no proportions to keep"
-  expect "{Refusal.out_of_range}" == "a cell would not fit in a 64-bit integer"
+    == "the unlocked cells differ in sign, and either cancel out or would break a limit if scaled"
+  expect "{Refusal.out_of_range}" == "this total is outside the range that its cells can reach"
 }

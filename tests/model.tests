@@ -45,18 +45,63 @@ fn Model.written(self, address: [Text], total: i128, spread: Spread) -> Model fa
   free = @indexes_under(address).filter(i => not @cells[i].is_locked)
   if free.is_empty() { fail :all_locked }
 
-  is_even = spread == :evenly or free.all(i => @cells[i].value == 0)
-  weights = free.map(i => if is_even { 1 } else { @cells[i].value })
-  if weights.sum(weight => i128(weight)) == 0 { fail :no_proportions }
+  (lowest, highest) = @reach(address)
+  if total < lowest or total > highest { fail :out_of_range }
+  can_stop =
+    spread == :evenly or free.all(i => @cells[i].value >= 0) or free.all(i => @cells[i].value <= 0)
 
-  var after = copy self
-  for k, units in shares(difference.abs(), weights) {
-    edit cell = after.cells[free[k]]
-    moved = if difference < 0 { units.neg() } else { units }
-    cell.value = moved.add_int(cell.value).to_int() else fail :out_of_range
+  // Each round stops every cell whose exact share would take it past its limit.
+  var after = copy self, open = free
+  loop {
+    left = total - after.total(address)
+    is_even = spread == :evenly or open.all(i => @cells[i].value == 0)
+    weights = open.map(i => if is_even { 1 } else { @cells[i].value })
+    whole = weights.sum(weight => i128(weight))
+    if whole == 0 { fail :no_proportions }
+
+    var others = List<Int>()
+    for k, i in open {
+      if can_stop and @cells[i].limit_passed(left, weights[k], whole) is some(limit) {
+        after.cells[i].value = limit
+      } else {
+        others.push(i)
+      }
+    }
+
+    if others != open {
+      open = others
+      continue
+    }
+
+    for k, units in shares(left.abs(), weights) {
+      edit cell = after.cells[open[k]]
+      moved = if left < 0 { units.neg() } else { units }
+      cell.value = moved.add_int(cell.value).to_int() else fail :no_proportions
+    }
+
+    return after
   }
+}
 
-  after
+fn Model.reach(self, address: [Text]) -> (i128, i128) {
+  under = @cells.filter(cell => cell.is_under(address))
+  lowest = under.sum(cell => i128(if cell.is_locked { cell.value } else { cell.lowest() }))
+  highest = under.sum(cell => i128(if cell.is_locked { cell.value } else { cell.highest() }))
+  (lowest, highest)
+}
+
+fn Cell.lowest(self) -> Int { Int.min_value() }
+
+fn Cell.highest(self) -> Int { Int.max_value() }
+
+// Returns the limit that the cell would pass, if it were given `amount * weight / whole`.
+fn Cell.limit_passed(self, amount: i128, weight: Int, whole: i128) -> Int? {
+  unit = Integer.from_i128(whole.abs())
+  share = Integer.from_i128(amount * whole.sign()).mul_int(weight)
+  exact = unit.mul_int(@value).add(share)
+  if exact.compare(unit.mul_int(@lowest())) < 0 { return @lowest() }
+  if exact.compare(unit.mul_int(@highest())) > 0 { return @highest() }
+  none
 }
 
 // Hands out the leftover units one at a time, each to the first cell that is owed the most.
