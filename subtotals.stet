@@ -15,7 +15,7 @@ import ./src/axis
 import ./src/changes { Outcome, Snapshot }
 import ./src/described { address_of_cell, addresses_under }
 import ./src/grid
-import ./src/limits { Limits }
+import ./src/limits as limiting { LimitList }
 import ./src/spread as spreading { absorb, is_justified, is_spread_fairly }
 import ./src/sums { Sums, max_sum, sum_of_listed_cells, sum_under }
 
@@ -23,13 +23,19 @@ pub type Member = axis.Member
 pub type Axis = axis.Axis
 pub type AxisError = axis.AxisError
 pub type AddressError = addresses.AddressError
+pub type Limits = limiting.Limits
 pub type Spread = spreading.Spread
 pub type Refusal = spreading.Refusal
 pub type Change = changes.Change
 pub type Changes = changes.Changes
 
-pub type Table { sums: Sums, locked: List<Bool> }
+pub type Table { sums: Sums, locked: List<Bool>, floors: LimitList, ceilings: LimitList }
   claim @locked.size == @sums.cells.size
+  // No cell is ever below its floor or above its ceiling.
+  claim every cell, value in @sums.cells {
+    (if @floors.get(cell) is some(floor) { floor <= value })
+      and if @ceilings.get(cell) is some(ceiling) { value <= ceiling }
+  }
   // A locked cell never changes.
   claim every method {
     identical(@sums.axes, old @sums.axes) and every cell, is_locked in old @locked {
@@ -38,6 +44,9 @@ pub type Table { sums: Sums, locked: List<Bool> }
   }
   // Nothing else takes a lock off, or puts one on.
   claim every pub method except [lock, unlock] { @locked == old @locked }
+  // Nothing else changes a limit.
+  claim every pub method except [set_floor, clear_floor] { identical(@floors, old @floors) }
+  claim every pub method except [set_ceiling, clear_ceiling] { identical(@ceilings, old @ceilings) }
 
 // The axes make more than 2^48 cells and totals, which no list can hold.
 pub data TooLarge {}
@@ -61,17 +70,37 @@ LockedCell is Shown {
   fn text(self) -> Text { "the value at index {@index} would change a locked cell" }
 }
 
-// Every cell starts at 0, and unlocked.
+// The value at this index is below its cell's floor, or above its ceiling.
+pub data ValueBeyondLimit { index: Size }
+
+ValueBeyondLimit is Shown {
+  fn text(self) -> Text { "the value at index {@index} is beyond its cell's limits" }
+}
+
+// The cell at this index is below the floor that was asked for, or above the ceiling.
+pub data CellBeyondLimit { index: Size }
+
+CellBeyondLimit is Shown {
+  fn text(self) -> Text { "the cell at index {@index} is already beyond the new limit" }
+}
+
+// Every cell starts at 0, unlocked and without limits.
 pub fn Table.new(axes: [Axis]) -> Table fails TooLarge {
   claim succeeds == (grid.subtotal_count(axes) <= 1 << 48)
   claim if succeeds {
     identical(result.sums.axes, axes)
       and result.sums.cells.all(value => value == 0)
       and not result.locked.has(true)
+      and every cell in 0..result.locked.size { result.limits_of(cell) == Limits {} }
   }
 
   sums = Sums.zeros(axes) else fail TooLarge {}
-  Table { locked: List.filled(sums.cells.size, false), sums }
+  Table {
+    locked: List.filled(sums.cells.size, false),
+    sums,
+    floors: LimitList(),
+    ceilings: LimitList(),
+  }
 }
 
 // Returns a subtotal, or a single cell's value. A sum of Ints may not fit in one, so it's an i128.
@@ -104,9 +133,9 @@ pub fn Table.cells(self, address: [Text]) -> List<Int> fails AddressError {
 }
 
 // Gives each cell under an address its own value, in the order that `cells` returns them. A locked
-// cell has to be given the value that it already has.
+// cell has to be given the value that it already has, and every cell one within its limits.
 pub fn Table.fill(edit self, address: [Text], values: [Int])
-    fails AddressError | WrongCount | LockedCell {
+    fails AddressError | WrongCount | LockedCell | ValueBeyondLimit {
   claim (fails AddressError) == not is_known(@sums.axes, address)
   claim if fails AddressError(error) { is_first_mistake(error, @sums.axes, address) }
 
@@ -121,7 +150,7 @@ pub fn Table.fill(edit self, address: [Text], values: [Int])
   }
 
   // It's only refused for the wrong number of values, or else for the first that would change a
-  // locked cell.
+  // locked cell, or else for the first that's beyond its cell's limits.
   claim if locate(@sums.axes, address) returns subtotal {
     under = grid.cells_under(@sums.axes, subtotal)
     if values.size != under.size {
@@ -131,6 +160,11 @@ pub fn Table.fill(edit self, address: [Text], values: [Int])
         and first.index < under.size
         and (old self).forbids(under[first.index], values[first.index])
         and every i in 0..first.index { not (old self).forbids(under[i], values[i]) }
+    } else if any i, cell in under { not @limits_of(cell).allows(values[i]) } {
+      fails ValueBeyondLimit(first)
+        and first.index < under.size
+        and not @limits_of(under[first.index]).allows(values[first.index])
+        and every i in 0..first.index { @limits_of(under[i]).allows(values[i]) }
     } else {
       succeeds
     }
@@ -142,11 +176,16 @@ pub fn Table.fill(edit self, address: [Text], values: [Int])
     if @locked[cell] and values[index] != @sums.cells[cell] { fail LockedCell { index } }
   }
 
+  for index, cell in cells {
+    if not @limits_of(cell).allows(values[index]) { fail ValueBeyondLimit { index } }
+  }
+
   @sums.set_each(cells, values)
 }
 
 // Overwrites a total or a cell, by spreading the difference over the unlocked cells under it.
-// Returns the cells and the other totals that changed.
+// A cell stops at its limit, and the others share the rest. Returns the cells and the other totals
+// that changed.
 pub fn Table.write(edit self, address: [Text], total: i128, spread: Spread) -> Changes
     fails AddressError | Refusal {
   claim (fails AddressError) == not is_known(@sums.axes, address)
@@ -160,7 +199,7 @@ pub fn Table.write(edit self, address: [Text], total: i128, spread: Spread) -> C
   claim if locate(@sums.axes, address) returns subtotal {
     free = (old self).unlocked_under(subtotal)
     before = (old @sums).values_of(free)
-    limits = free.map(_ => Limits {})
+    limits = free.map(cell => @limits_of(cell))
     difference = total - (old @sums.subtotals)[subtotal]
     if succeeds {
       (difference == 0
@@ -205,7 +244,7 @@ pub fn Table.write(edit self, address: [Text], total: i128, spread: Spread) -> C
   if difference == 0 { return Changes {} }
 
   free = @unlocked_under(subtotal)
-  values = absorb(@sums.values_of(free), free.map(_ => Limits {}), difference, spread)
+  values = absorb(@sums.values_of(free), free.map(cell => @limits_of(cell)), difference, spread)
   snapshot = Snapshot(@sums.subtotals, grid.subtotals_overlapping(@sums.axes, subtotal))
   @sums.set_each(free, values)
   snapshot.changes(@sums.axes, subtotal, @sums.subtotals)
@@ -252,6 +291,110 @@ pub fn Table.is_locked(self, address: [Text]) -> Bool fails AddressError {
   @cells_under(address).all(cell => @locked[cell])
 }
 
+// Replaces the floor of every cell under an address, locked or not. It never moves a cell, so it
+// fails if one is already below the new floor.
+pub fn Table.set_floor(edit self, address: [Text], floor: Int)
+    fails AddressError | CellBeyondLimit {
+  claim (fails AddressError) == not is_known(@sums.axes, address)
+  claim if fails AddressError(error) { is_first_mistake(error, @sums.axes, address) }
+  claim identical(@sums, old @sums) and identical(@ceilings, old @ceilings)
+  claim if succeeds {
+    @is_replaced(old @floors, @floors, locate(@sums.axes, address), floor)
+  } else {
+    identical(self, old self)
+  }
+
+  claim if @cells(address) returns values {
+    if values.find_where(value => value < floor) is some(first) {
+      fails CellBeyondLimit(beyond) and beyond.index == first
+    } else {
+      succeeds
+    }
+  }
+
+  cells = @cells_under(address)
+  if @sums.values_of(cells).find_where(value => value < floor) is some(index) {
+    fail CellBeyondLimit { index }
+  }
+
+  @floors.set_each(cells, floor)
+}
+
+// Takes the floor off every cell under an address, however it was set.
+pub fn Table.clear_floor(edit self, address: [Text]) fails AddressError {
+  claim succeeds == is_known(@sums.axes, address)
+  claim if fails error { is_first_mistake(error, @sums.axes, address) }
+  claim identical(@sums, old @sums) and identical(@ceilings, old @ceilings)
+  claim if succeeds {
+    @is_replaced(old @floors, @floors, locate(@sums.axes, address), none)
+  } else {
+    identical(self, old self)
+  }
+
+  @floors.clear_each(@cells_under(address))
+}
+
+// Replaces the ceiling of every cell under an address, locked or not. It never moves a cell, so it
+// fails if one is already above the new ceiling.
+pub fn Table.set_ceiling(edit self, address: [Text], ceiling: Int)
+    fails AddressError | CellBeyondLimit {
+  claim (fails AddressError) == not is_known(@sums.axes, address)
+  claim if fails AddressError(error) { is_first_mistake(error, @sums.axes, address) }
+  claim identical(@sums, old @sums) and identical(@floors, old @floors)
+  claim if succeeds {
+    @is_replaced(old @ceilings, @ceilings, locate(@sums.axes, address), ceiling)
+  } else {
+    identical(self, old self)
+  }
+
+  claim if @cells(address) returns values {
+    if values.find_where(value => value > ceiling) is some(first) {
+      fails CellBeyondLimit(beyond) and beyond.index == first
+    } else {
+      succeeds
+    }
+  }
+
+  cells = @cells_under(address)
+  if @sums.values_of(cells).find_where(value => value > ceiling) is some(index) {
+    fail CellBeyondLimit { index }
+  }
+
+  @ceilings.set_each(cells, ceiling)
+}
+
+// Takes the ceiling off every cell under an address, however it was set.
+pub fn Table.clear_ceiling(edit self, address: [Text]) fails AddressError {
+  claim succeeds == is_known(@sums.axes, address)
+  claim if fails error { is_first_mistake(error, @sums.axes, address) }
+  claim identical(@sums, old @sums) and identical(@floors, old @floors)
+  claim if succeeds {
+    @is_replaced(old @ceilings, @ceilings, locate(@sums.axes, address), none)
+  } else {
+    identical(self, old self)
+  }
+
+  @ceilings.clear_each(@cells_under(address))
+}
+
+// Returns the limits of each cell under an address, in the order that `cells` returns them.
+pub fn Table.limits(self, address: [Text]) -> List<Limits> fails AddressError {
+  claim succeeds == is_known(@sums.axes, address)
+  claim if fails error { is_first_mistake(error, @sums.axes, address) }
+  claim if succeeds {
+    under = grid.cells_in_order(@sums.axes, locate(@sums.axes, address))
+    result.size == under.size and every i, cell in under {
+      result[i].floor == @floors.get(cell) and result[i].ceiling == @ceilings.get(cell)
+    }
+  }
+
+  @cells_under(address).map(cell => @limits_of(cell))
+}
+
+fn Table.limits_of(self, cell: Int) -> Limits {
+  Limits { floor: @floors.get(cell), ceiling: @ceilings.get(cell) }
+}
+
 fn Table.cells_under(self, address: [Text]) -> List<Int> fails AddressError {
   grid.cells_under(@sums.axes, locate(@sums.axes, address))
 }
@@ -280,6 +423,20 @@ fn set_locks(edit locked: List<Bool>, cells: [Int], is_locked: Bool) {
 spec fn Table.has_locks(self, before: [Bool], subtotal: Int, is_locked: Bool) -> Bool {
   before.size == @locked.size and every cell, was_locked in before {
     @locked[cell] == if grid.covers(@sums.axes, subtotal, cell) { is_locked } else { was_locked }
+  }
+}
+
+// The cells under a subtotal have this limit, and the others have the one that they had before.
+spec fn Table.is_replaced(
+  self,
+  before: LimitList,
+  after: LimitList,
+  subtotal: Int,
+  limit: Int?,
+) -> Bool {
+  every cell in 0..@sums.cells.size {
+    after.get(cell)
+      == if grid.covers(@sums.axes, subtotal, cell) { limit } else { before.get(cell) }
   }
 }
 

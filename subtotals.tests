@@ -55,16 +55,24 @@ test "every call refuses a bad address, and changes nothing" {
 
   var table = plan()
   table.lock(["Jan", "Tea"])
+  table.set_floor(["Q1", "Tea"], 0)
+  table.set_ceiling(["Q1", "Tea"], 50)
   before = table
   expect table.total(address) fails AddressError(e) and e == error
   expect table.cells(address) fails AddressError(e) and e == error
   expect table.is_locked(address) fails AddressError(e) and e == error
   expect table.lock(address) fails AddressError(e) and e == error
   expect table.unlock(address) fails AddressError(e) and e == error
+  expect table.limits(address) fails AddressError(e) and e == error
+  expect table.set_floor(address, 1) fails AddressError(e) and e == error
+  expect table.set_ceiling(address, 99) fails AddressError(e) and e == error
+  expect table.clear_floor(address) fails AddressError(e) and e == error
+  expect table.clear_ceiling(address) fails AddressError(e) and e == error
   expect table.fill(address, [1]) fails AddressError(e) and e == error
   expect table.write(address, each(1, i128.max_value()), :evenly) fails AddressError(e)
     and e == error
   expect table.sums.cells == before.sums.cells and table.locked == before.locked
+  expect table.limits(["Half", "All"]) == before.limits(["Half", "All"])
 }
 
 test "two axes may use the same names" {
@@ -264,6 +272,8 @@ test "each failure says what's wrong" {
   expect "{TooLarge {}}" == "a table can't have more than 2^48 cells and totals"
   expect "{WrongCount { values: 1, cells: 2 }}" == "1 value can't fill 2 cells"
   expect "{LockedCell { index: 1 }}" == "the value at index 1 would change a locked cell"
+  expect "{ValueBeyondLimit { index: 1 }}" == "the value at index 1 is beyond its cell's limits"
+  expect "{CellBeyondLimit { index: 1 }}" == "the cell at index 1 is already beyond the new limit"
   expect "{Refusal.all_locked}" == "there is no unlocked cell under this total"
   expect "{Refusal.no_proportions}"
     == "the unlocked cells differ in sign, and either cancel out or would break a limit if scaled"
