@@ -16,7 +16,7 @@ import ./src/changes { Outcome, Snapshot }
 import ./src/described { address_of_cell, addresses_under }
 import ./src/grid
 import ./src/limits as limiting { LimitList }
-import ./src/spread as spreading { absorb, is_justified, is_spread_fairly }
+import ./src/spread as spreading { absorb, differ_in_sign, is_justified, is_spread_fairly }
 import ./src/sums { Sums, max_sum, sum_of_listed_cells, sum_under }
 
 pub type Member = axis.Member
@@ -47,6 +47,9 @@ pub type Table { sums: Sums, locked: List<Bool>, floors: LimitList, ceilings: Li
   // Nothing else changes a limit.
   claim every pub method except [set_floor, clear_floor] { identical(@floors, old @floors) }
   claim every pub method except [set_ceiling, clear_ceiling] { identical(@ceilings, old @ceilings) }
+
+// The lowest and the highest total that an address can have, given its locks and limits.
+pub data Reach { lowest: i128, highest: i128 }
 
 // The axes make more than 2^48 cells and totals, which no list can hold.
 pub data TooLarge {}
@@ -215,6 +218,17 @@ pub fn Table.write(edit self, address: [Text], total: i128, spread: Spread) -> C
         } else {
           is_justified(refusal, before, limits, difference, spread)
         }
+    }
+  }
+
+  // No total outside the address's reach can be written. Every one inside it can, unless it's in
+  // proportion and the unlocked cells differ in sign.
+  claim if (old self).reach(address) returns reach {
+    free = (old self).unlocked_under(locate(@sums.axes, address))
+    if not (reach.lowest <= total <= reach.highest) {
+      fails
+    } else if spread is :evenly or not differ_in_sign((old @sums).values_of(free)) {
+      succeeds
     }
   }
 
@@ -391,6 +405,28 @@ pub fn Table.limits(self, address: [Text]) -> List<Limits> fails AddressError {
   @cells_under(address).map(cell => @limits_of(cell))
 }
 
+// Adds up the locked cells under an address at their values, and the others all at their floors, or
+// all at their ceilings.
+pub fn Table.reach(self, address: [Text]) -> Reach fails AddressError {
+  claim succeeds == is_known(@sums.axes, address)
+  claim if fails error { is_first_mistake(error, @sums.axes, address) }
+  claim if succeeds {
+    under = grid.cells_in_order(@sums.axes, locate(@sums.axes, address))
+    result.lowest == under.sum(cell => @value_or(cell, @floors.get(cell) else -(1 << 63)))
+      and result.highest
+        == under.sum(cell => @value_or(cell, @ceilings.get(cell) else (1 << 63) - 1))
+  }
+
+  var lowest: i128 = 0, highest: i128 = 0
+  for cell in @cells_under(address) {
+    (value, limits) = (@sums.cells[cell], @limits_of(cell))
+    lowest += if @locked[cell] { value } else { limits.lowest() }
+    highest += if @locked[cell] { value } else { limits.highest() }
+  }
+
+  Reach { lowest, highest }
+}
+
 fn Table.limits_of(self, cell: Int) -> Limits {
   Limits { floor: @floors.get(cell), ceiling: @ceilings.get(cell) }
 }
@@ -438,6 +474,11 @@ spec fn Table.is_replaced(
     after.get(cell)
       == if grid.covers(@sums.axes, subtotal, cell) { limit } else { before.get(cell) }
   }
+}
+
+// A cell's value if it's locked, and otherwise the limit.
+spec fn Table.value_or(self, cell: Int, limit: Int) -> Int {
+  if @locked.get(cell) == true and @sums.cells.get(cell) is some(value) { value } else { limit }
 }
 
 // Whether a cell is locked at some other value.

@@ -64,6 +64,7 @@ test "every call refuses a bad address, and changes nothing" {
   expect table.lock(address) fails AddressError(e) and e == error
   expect table.unlock(address) fails AddressError(e) and e == error
   expect table.limits(address) fails AddressError(e) and e == error
+  expect table.reach(address) fails AddressError(e) and e == error
   expect table.set_floor(address, 1) fails AddressError(e) and e == error
   expect table.set_ceiling(address, 99) fails AddressError(e) and e == error
   expect table.clear_floor(address) fails AddressError(e) and e == error

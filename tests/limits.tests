@@ -1,6 +1,8 @@
 // Floors and ceilings, as a user of the package sees them.
 
-import subtotals { Axis, CellBeyondLimit, Limits, LockedCell, Member, Table, ValueBeyondLimit }
+import subtotals {
+  Axis, CellBeyondLimit, Limits, LockedCell, Change, Member, Reach, Table, ValueBeyondLimit,
+}
 
 const all: List<Text> = ["all"]
 
@@ -43,6 +45,43 @@ test "in proportion, cells at zero get nothing until the others have stopped" {
   table.set_ceiling(["b"], 45)
   expect written(edit table, 44, :in_proportion) == [0, 44, 0]
   expect written(edit table, 50, :in_proportion) == [3, 45, 2]
+}
+
+fn lines(changes: [Change]) -> List<Text> {
+  changes.map(change => "{change.address.join(" ")}: {change.before} to {change.after}")
+}
+
+test "locks and limits decide an address's reach, and only totals within it can be written" {
+  months = Axis.new("Q1", ["Jan", "Feb", "Mar"].map(name => Member.position(name)))
+  teas = Axis.new("Tea", [Member.position("Green"), Member.position("Black")])
+  var table = Table.new([months, teas])
+  table.fill(["Q1", "Green"], [10, 10, 10])
+  table.fill(["Q1", "Black"], [20, 30, 20])
+  table.set_floor(["Q1", "Tea"], 0)
+  table.set_ceiling(["Q1", "Green"], 15)
+  table.lock(["Jan", "Tea"])
+  expect table.limits(["Feb", "Green"]) == [Limits { floor: 0, ceiling: 15 }]
+  expect table.reach(["Q1", "Green"]) == Reach { lowest: 10, highest: 40 }
+
+  spread = each(subtotals.Spread.all)
+  expect table.write(["Q1", "Green"], each(9, 41), spread) fails :out_of_range
+
+  changes = table.write(["Q1", "Green"], 40, :evenly)
+  expect lines(changes.cells) == ["Feb Green: 10 to 15", "Mar Green: 10 to 15"]
+  expect lines(changes.totals) == ["Feb Tea: 40 to 45", "Mar Tea: 30 to 35", "Q1 Tea: 100 to 110"]
+  expect table.write(["Feb", "Green"], 16, spread) fails :out_of_range
+
+  table.lock(["Q1", "Green"])
+  expect table.reach(["Q1", "Green"]) == Reach { lowest: 40, highest: 40 }
+  expect table.write(["Q1", "Green"], 99, spread) fails :all_locked
+}
+
+test "an empty group takes any limit, and reaches only zero" {
+  var table = Table.new([Axis.new("all", [Member.position("a"), Member.group("empty", [])])])
+  table.set_floor(["empty"], 5)
+  table.set_ceiling(["empty"], -5)
+  expect table.limits(["empty"]).is_empty() and table.limits(all) == [Limits {}]
+  expect table.reach(["empty"]) == Reach { lowest: 0, highest: 0 }
 }
 
 test "a limit or a fill is refused at the first cell that would be beyond its limit" {
@@ -97,6 +136,7 @@ test "a locked cell with the other sign doesn't keep cells from stopping" {
 test "a cell without limits stops at the end of an Int's range" {
   most = i128(Int.max_value())
   var table = row([Int.max_value(), 0])
+  expect table.reach(all) == Reach { lowest: -2 * most - 2, highest: 2 * most }
   expect written(edit table, most + 1, :evenly) == [Int.max_value(), 1]
   expect table.write(all, 2 * most + 1, :evenly) fails :out_of_range
 }
