@@ -2,7 +2,10 @@
 // written from SPEC.md and NOTES.md, and calls none of the package's code.
 
 import big { Integer }
-import subtotals { Axis, Change, LockedCell, Member, Refusal, Spread, Table, WrongCount }
+import subtotals {
+  Axis, CellBeyondLimit, Change, Limits, LockedCell, Member, Reach, Refusal, Spread, Table,
+  ValueBeyondLimit, WrongCount,
+}
 
 // An axis is drawn as an outline, which is read from left to right.
 type Mark = position | open_group | close_group
@@ -12,14 +15,38 @@ type Outlines = List<Outline> where 1 <= it.size <= 3
 // Small values make ties, zeros and cells that cancel out. Wide ones reach the ends of the range.
 type Small = Int where -4 <= it <= 4
 type Value = small(Small) | wide(Int)
-type Target = near(Small) | exactly(Value) | multiple(Int, u8) | product(Int, Int)
+
+type Target =
+  | near(Small)
+  | exactly(Value)
+  | multiple(Int, u8)
+  | product(Int, Int)
+  | near_lowest(Small)
+  | near_highest(Small)
+
+// A limit that's `beside` the cells is that far beyond the lowest of them, or the highest.
+type Side = floor | ceiling
+type Limit = cleared | at(Value) | beside(Small)
 
 // A u16 picks one of the table's addresses.
-type Step = fill(u16, List<Value>) | lock(u16) | unlock(u16) | write(u16, Target, Spread)
+type Step =
+  | fill(u16, List<Value>)
+  | lock(u16)
+  | unlock(u16)
+  | write(u16, Target, Spread)
+  | limit(u16, Side, Limit)
+  | limit_each(Side, List<Limit>)
+
 type Steps = List<Step> where it.size <= 12
 
 // A cell lists, for each axis, its position and all the groups around that.
-data Cell { names: List<List<Text>>, value: Int = 0, is_locked: Bool = false }
+data Cell {
+  names: List<List<Text>>,
+  value: Int = 0,
+  is_locked: Bool = false,
+  floor: Int? = none,
+  ceiling: Int? = none,
+}
 
 // The addresses are in the order that changes are listed in, which puts the grand total last.
 data Model { cells: List<Cell>, addresses: List<List<Text>> }
@@ -77,6 +104,7 @@ fn Model.written(self, address: [Text], total: i128, spread: Spread) -> Model fa
       edit cell = after.cells[open[k]]
       moved = if left < 0 { units.neg() } else { units }
       cell.value = moved.add_int(cell.value).to_int() else fail :no_proportions
+      if not can_stop and not cell.is_within_limits() { fail :no_proportions }
     }
 
     return after
@@ -90,9 +118,11 @@ fn Model.reach(self, address: [Text]) -> (i128, i128) {
   (lowest, highest)
 }
 
-fn Cell.lowest(self) -> Int { Int.min_value() }
+fn Cell.lowest(self) -> Int { @floor else Int.min_value() }
 
-fn Cell.highest(self) -> Int { Int.max_value() }
+fn Cell.highest(self) -> Int { @ceiling else Int.max_value() }
+
+fn Cell.is_within_limits(self) -> Bool { @lowest() <= @value <= @highest() }
 
 // Returns the limit that the cell would pass, if it were given `amount * weight / whole`.
 fn Cell.limit_passed(self, amount: i128, weight: Int, whole: i128) -> Int? {
@@ -191,8 +221,60 @@ fn check_fill(edit table: Table, edit model: Model, address: [Text], pattern: [V
     }
   }
 
+  for k, i in under {
+    if not Cell { ..model.cells[i], value: values[k] }.is_within_limits() {
+      expect table.fill(address, values) fails ValueBeyondLimit(beyond) and beyond.index == k
+      return
+    }
+  }
+
   table.fill(address, values)
   for k, i in under { model.cells[i].value = values[k] }
+}
+
+fn check_limit(edit table: Table, edit model: Model, address: [Text], side: Side, limit: Limit) {
+  under = model.indexes_under(address)
+  values = under.map(i => model.cells[i].value)
+  number: Int? = match limit {
+    :cleared => none
+    :at(value) => value.number()
+    :beside(gap) if side is :floor => (values.min() else 0).checked_sub(gap)
+    :beside(gap) => (values.max() else 0).checked_add(gap)
+  }
+
+  var after = copy model
+  for k, i in under {
+    edit cell = after.cells[i]
+    if side is :floor { cell.floor = number } else { cell.ceiling = number }
+    if not cell.is_within_limits() {
+      expect set_limit(edit table, address, side, number) fails CellBeyondLimit(beyond)
+        and beyond.index == k
+      return
+    }
+  }
+
+  set_limit(edit table, address, side, number)
+  model = after
+}
+
+fn set_limit(edit table: Table, address: [Text], side: Side, limit: Int?) {
+  if limit is some(number) {
+    if side is :floor {
+      table.set_floor(address, number)
+    } else {
+      table.set_ceiling(address, number)
+    }
+  } else {
+    if side is :floor { table.clear_floor(address) } else { table.clear_ceiling(address) }
+  }
+}
+
+// Gives each cell a limit of its own.
+fn check_limit_each(edit table: Table, edit model: Model, side: Side, pattern: [Limit]) {
+  if pattern.is_empty() { return }
+  for k, address in model.cells.map(cell => cell.address()) {
+    check_limit(edit table, edit model, address, side, pattern[k % pattern.size])
+  }
 }
 
 fn check_write(edit table: Table, edit model: Model, address: [Text], total: i128, spread: Spread) {
@@ -219,6 +301,11 @@ fn check_reads(table: Table, model: Model) {
     expect table.total(address) == model.total(address)
     expect table.cells(address) == under.map(cell => cell.value)
     expect table.is_locked(address) == under.all(cell => cell.is_locked)
+    expect table.limits(address)
+      == under.map(cell => Limits { floor: cell.floor, ceiling: cell.ceiling })
+    (lowest, highest) = model.reach(address)
+    expect table.reach(address) == Reach { lowest, highest }
+    expect under.all(cell => cell.is_within_limits())
   }
 }
 
@@ -243,6 +330,9 @@ test "a table agrees with a plain list of cells" (
         if step is :lock(_) { table.lock(address) } else { table.unlock(address) }
         for i in model.indexes_under(address) { model.cells[i].is_locked = step is :lock(_) }
       }
+      :limit(pick, side, limit) =>
+        check_limit(edit table, edit model, picked(addresses, pick), side, limit)
+      :limit_each(side, pattern) => check_limit_each(edit table, edit model, side, pattern)
       :write(pick, target, spread) => {
         address = picked(addresses, pick)
         total: i128 = match target {
@@ -250,6 +340,8 @@ test "a table agrees with a plain list of cells" (
           :exactly(value) => value.number()
           :multiple(value, times) => i128(value) * times
           :product(a, b) => i128(a) * b
+          :near_lowest(offset) => model.reach(address).0 + offset
+          :near_highest(offset) => model.reach(address).1 + offset
         }
 
         check_write(edit table, edit model, address, total, spread)
@@ -257,6 +349,33 @@ test "a table agrees with a plain list of cells" (
     }
 
     check_reads(table, model)
+  }
+}
+
+// The steps above seldom make many cells stop in one write, so here every cell has close limits.
+type Gap = Int where 0 <= it <= 12
+type LimitedRow = List<(Value, Gap, Gap)> where 1 <= it.size <= 7
+type Signs = positive | negative | either
+
+test "a row with close limits agrees with it too" (row: LimitedRow, signs: Signs, spread: Spread) {
+  var model = Model { cells: [Cell { names: [] }], addresses: [[]] }
+  var table = Table.new([add_axis(edit model, List.filled(row.size - 1, Mark.position))])
+  for k, (value, below, above) in row {
+    is_flipped =
+      (signs is :positive and value.number() < 0) or (signs is :negative and value.number() > 0)
+    number = if is_flipped { ~value.number() } else { value.number() }
+    address = model.cells[k].address()
+    check_fill(edit table, edit model, address, [:wide(number)])
+    check_limit(edit table, edit model, address, :floor, :at(:wide(number.saturating_sub(below))))
+    check_limit(edit table, edit model, address, :ceiling, :at(:wide(number.saturating_add(above))))
+  }
+
+  // Every total within reach is written, and one past each end.
+  (lowest, highest) = model.reach(["all"])
+  for offset in -1..=Int(highest - lowest) + 1 {
+    var written = copy table, expected = copy model
+    check_write(edit written, edit expected, ["all"], lowest + offset, spread)
+    expect written.cells(["all"]) == expected.cells.map(cell => cell.value)
   }
 }
 
