@@ -15,6 +15,7 @@ fn timed<E>(label: Str, work: fn() -> Text fails E) fails E {
   Console.print("{label}: {outcome}, in {(Clock.monotonic() - start).ms()} ms")
 }
 
+const cell_count = 24 * 1000 * 50
 const everything: List<Text> = ["month", "product", "store"]
 
 fn check_grand_total(plan: Table, expected: i128) {
@@ -25,7 +26,7 @@ fn check_grand_total(plan: Table, expected: i128) {
 
 fn main() {
   var plan = Table.new([axis("month", 8, 3), axis("product", 40, 25), axis("store", 5, 10)])
-  values = List.filled_by(24 * 1000 * 50, at => at * 7919 % 1000)
+  values = List.filled_by(cell_count, at => at * 7919 % 1000)
   timed("Fill every cell", () => {
     plan.fill(everything, values)
     "the total is {plan.total(everything)}"
@@ -52,4 +53,34 @@ fn main() {
   })
 
   check_grand_total(plan, plan.total(everything))
+
+  for spread in subtotals.Spread.all { write_within_limits(plan, spread) }
+}
+
+// Gives every cell a ceiling of its own, and raises the grand total so far that most of them stop.
+fn write_within_limits(start: Table, spread: subtotals.Spread) {
+  var plan = copy start
+  ceilings = List.filled_by(cell_count, at => 100_000 + at * 7919 % cell_count)
+  timed("Set a ceiling on each cell", () => {
+    for at, ceiling in ceilings {
+      address: List<Text> = ["month {at / 50_000}", "product {at / 50 % 1000}", "store {at % 50}"]
+      plan.set_ceiling(address, ceiling)
+    }
+
+    "the total can reach {plan.reach(everything).highest}"
+  })
+
+  wanted = plan.reach(everything).highest - 1_000_000_000
+  timed("Write the grand total within them, {spread.name}", () => {
+    "{plan.write(everything, wanted, spread).cells.size} cells changed"
+  })
+
+  check_grand_total(plan, wanted)
+  var stopped = 0
+  for at, value in plan.cells(everything) {
+    if value > ceilings[at] { panic("the cell at index {at} is above its ceiling") }
+    if value == ceilings[at] { stopped += 1 }
+  }
+
+  if stopped < cell_count * 9 / 10 { panic("most cells should have stopped, and {stopped} did") }
 }
