@@ -252,6 +252,8 @@ pub fn Table.write(edit self, address: [Text], total: i128, spread: Spread) -> C
 
   subtotal = locate(@sums.axes, address)
 
+  proof reach_follows_the_unlocked_cells(self, subtotal)
+
   // No cells add up to more than this, and the difference might not fit in an i128.
   if not (-max_sum <= total <= max_sum) { fail Refusal.out_of_range }
   difference = total - @sums.subtotals[subtotal]
@@ -411,20 +413,20 @@ pub fn Table.reach(self, address: [Text]) -> Reach fails AddressError {
   claim succeeds == is_known(@sums.axes, address)
   claim if fails error { is_first_mistake(error, @sums.axes, address) }
   claim if succeeds {
-    under = grid.cells_in_order(@sums.axes, locate(@sums.axes, address))
-    result.lowest == under.sum(cell => @value_or(cell, @floors.get(cell) else -(1 << 63)))
-      and result.highest
-        == under.sum(cell => @value_or(cell, @ceilings.get(cell) else (1 << 63) - 1))
+    under = grid.cells_under(@sums.axes, locate(@sums.axes, address))
+    result.lowest == under.sum(cell => @lowest_value(cell))
+      and result.highest == under.sum(cell => @highest_value(cell))
   }
 
-  var lowest: i128 = 0, highest: i128 = 0
-  for cell in @cells_under(address) {
-    (value, limits) = (@sums.cells[cell], @limits_of(cell))
-    lowest += if @locked[cell] { value } else { limits.lowest() }
-    highest += if @locked[cell] { value } else { limits.highest() }
+  cells = @cells_under(address)
+  Reach {
+    lowest: cells.sum(
+      cell => i128(if @locked[cell] { @sums.cells[cell] } else { @limits_of(cell).lowest() })
+    ),
+    highest: cells.sum(
+      cell => i128(if @locked[cell] { @sums.cells[cell] } else { @limits_of(cell).highest() })
+    ),
   }
-
-  Reach { lowest, highest }
 }
 
 fn Table.limits_of(self, cell: Int) -> Limits {
@@ -476,9 +478,15 @@ spec fn Table.is_replaced(
   }
 }
 
-// A cell's value if it's locked, and otherwise the limit.
-spec fn Table.value_or(self, cell: Int, limit: Int) -> Int {
-  if @locked.get(cell) == true and @sums.cells.get(cell) is some(value) { value } else { limit }
+// The least that a write could make a cell.
+spec fn Table.lowest_value(self, cell: Int) -> Int {
+  if not (0 <= cell < @locked.size) { return 0 }
+  if @locked[cell] { @sums.cells[cell] } else { @floors.get(cell) else -(1 << 63) }
+}
+
+spec fn Table.highest_value(self, cell: Int) -> Int {
+  if not (0 <= cell < @locked.size) { return 0 }
+  if @locked[cell] { @sums.cells[cell] } else { @ceilings.get(cell) else (1 << 63) - 1 }
 }
 
 // Whether a cell is locked at some other value.
@@ -489,6 +497,47 @@ spec fn Table.forbids(self, cell: Int, value: Int) -> Bool {
 // Whether the table's cells could add up to a total, if they were all free to take any value.
 spec fn Table.could_hold(self, total: Int) -> Bool {
   @sums.cells.size * Int.min_value() <= total <= @sums.cells.size * Int.max_value()
+}
+
+// A total can fall as far as its unlocked cells can, and rise as far too.
+proof fn reach_follows_the_unlocked_cells(table: Table, subtotal: Int) {
+  require 0 <= subtotal < table.sums.subtotals.size
+
+  spec under = grid.cells_under(table.sums.axes, subtotal)
+  spec free = table.unlocked_under(subtotal)
+  spec limits = free.map(cell => table.limits_of(cell))
+  spec fixed = table.sums.subtotals[subtotal] - table.sums.values_of(free).sum()
+  spec lowest = under.sum(cell => table.lowest_value(cell))
+  spec highest = under.sum(cell => table.highest_value(cell))
+  claim lowest == fixed + limits.sum(each => each.lowest())
+  claim highest == fixed + limits.sum(each => each.highest())
+  claim -max_sum <= lowest <= table.sums.subtotals[subtotal] <= highest <= max_sum
+
+  sum_of_listed_cells(table.sums.axes, table.sums.cells, subtotal, under)
+  prove table.sums.values_of(free) == free.map(cell => table.sums.cells[cell])
+  prove limits.sum(each => each.lowest()) == free.sum(cell => table.lowest_value(cell))
+  prove limits.sum(each => each.highest()) == free.sum(cell => table.highest_value(cell))
+  only_unlocked_cells_differ(table, under, cell => table.lowest_value(cell))
+  only_unlocked_cells_differ(table, under, cell => table.highest_value(cell))
+  sum_bounds(under, cell => table.lowest_value(cell), -(1 << 63), 1 << 63)
+  sum_bounds(under, cell => table.highest_value(cell), -(1 << 63), 1 << 63)
+  sum_le(under, cell => table.lowest_value(cell), cell => table.sums.cells[cell])
+  sum_le(under, cell => table.sums.cells[cell], cell => table.highest_value(cell))
+}
+
+proof fn only_unlocked_cells_differ(table: Table, cells: [Int], moved: fn(Int) -> Int) {
+  require every cell in cells {
+    0 <= cell < table.locked.size
+      and if table.locked[cell] { moved(cell) == table.sums.cells[cell] }
+  }
+
+  spec free = cells.filter(cell => not table.locked[cell])
+  claim cells.sum(moved) - cells.sum(cell => table.sums.cells[cell])
+    == free.sum(moved) - free.sum(cell => table.sums.cells[cell])
+
+  if cells.size > 0 {
+    only_unlocked_cells_differ(table, cells[..cells.size - 1], moved)
+  }
 }
 
 // The values that `cells` returns are those of the cells that the caller described, each read by

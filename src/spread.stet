@@ -32,6 +32,7 @@ pub fn absorb(values: [Int], limits: [Limits], amount: i128, spread: Spread) -> 
   }
 
   claim if succeeds { is_spread_fairly(values, limits, amount, spread, result) }
+  claim if succeeds { is_in_reach(values, limits, amount) }
   claim if fails refusal { is_justified(refusal, values, limits, amount, spread) }
 
   if values.is_empty() { fail :all_locked }
@@ -80,10 +81,20 @@ fn moves_in_proportion(amount: i128, values: [Int], rooms: [Room]) -> List<Share
   // Every other cell stops, and those at zero share the rest evenly.
   weights = values.map(value => Weight(if value == 0 { 1 } else { 0 }))
   var moves = divide_within(amount - nonzero_room, weights, rooms)
+  spec shared = moves
   for at, value in values {
+    invariant moves.size == values.size
+    invariant every i in 0..moves.size {
+      moves[i] == if i < at and values[i] != 0 { rooms[i] } else { shared[i] }
+    }
+
     if value != 0 { moves[at] = rooms[at] }
   }
 
+  prove zeroed(moves, values.map(value => value != 0)) == shared
+  prove weights == values.map(value => Int(value == 0))
+  prove nonzero_room == usable_room(values.map(value => value.abs()), rooms)
+  prove moves.sum() == shared.sum() + nonzero_room
   moves
 }
 
@@ -189,16 +200,18 @@ pub spec fn is_justified(
   amount: Int,
   spread: Spread,
 ) -> Bool {
-  is_in_reach =
-    limits.sum(each => each.lowest()) <= values.sum() + amount <= limits.sum(each => each.highest())
   match refusal {
     :all_locked => values.size == 0
-    :out_of_range => values.size > 0 and not is_in_reach
-    :no_proportions => is_in_reach
+    :out_of_range => values.size > 0 and not is_in_reach(values, limits, amount)
+    :no_proportions => is_in_reach(values, limits, amount)
       and spread is :in_proportion
       and differ_in_sign(values)
       and cannot_be_scaled(values, limits, amount)
   }
+}
+
+spec fn is_in_reach(values: [Int], limits: [Limits], amount: Int) -> Bool {
+  limits.sum(each => each.lowest()) <= values.sum() + amount <= limits.sum(each => each.highest())
 }
 
 spec fn gains(before: [Int], after: [Int]) -> [Int] {

@@ -4,7 +4,7 @@
 must only panic explicitly
 
 import big { Integer }
-import ./shares { Share, is_fair, largest_remainder }
+import ./shares { Share, is_fair, is_too_large, largest_remainder }
 
 // How far a cell can move, which is at most from one end of an Int's range to the other.
 pub type Room = i128 where 0 <= it <= 0xffff_ffff_ffff_ffff
@@ -17,15 +17,33 @@ pub type Weight = i128 where 0 <= it <= 0x8000_0000_0000_0000
 pub fn divide_within(amount: i128, weights: [Weight], rooms: [Room]) -> List<Share> {
   proved require rooms.size == weights.size and 0 < amount <= usable_room(weights, rooms)
   claim result.size == weights.size and result.sum() == amount
-  claim every i, share in result { 0 <= share <= rooms[i] }
+  claim every i, share in result { 0 <= share <= rooms[i] and (weights[i] > 0 or share == 0) }
   claim is_fair_within(amount, weights, rooms, result)
 
   (rest, open) = stop_shares(amount, weights, rooms)
-  var shares = largest_remainder(rest, open, open.sum()) catch _ { never }
+  prove every weight in open { not is_too_large(rest, weight, open.sum()) }
+  var shares = largest_remainder(rest, open, open.sum(weight => i128(weight))) catch _ { never }
+  spec rounded = shares
+  prove every i in 0..open.size {
+    0 <= rounded[i] <= rooms[i] and if open[i] == 0 { rounded[i] == 0 }
+  } by {
+    rounding_stays_in_room(rest, open, rounded, i, rooms[i])
+  }
+
+  spec stopped = range_list(0, weights.size).map(i => open[i] != weights[i])
   for at, weight in weights {
+    invariant shares.size == weights.size
+    invariant every i in 0..shares.size {
+      shares[i] == if i < at and stopped[i] { rooms[i] } else { rounded[i] }
+    }
+
     if open[at] != weight { shares[at] = rooms[at] }
   }
 
+  prove zeroed(weights, stopped) == open and zeroed(shares, stopped) == rounded
+  prove rest == amount - (rooms.sum() - zeroed(rooms, stopped).sum())
+  prove shares.sum() == rounded.sum() + rooms.sum() - zeroed(rooms, stopped).sum()
+  prove is_fair_with_stops(amount, weights, rooms, shares, stopped)
   shares
 }
 
@@ -35,14 +53,36 @@ pub fn divide_within(amount: i128, weights: [Weight], rooms: [Room]) -> List<Sha
 // again. A pass does at least as much as stopping all those that pass at once, which either halves
 // the weight that's open or halves how far the shares overshoot. So there are few passes however
 // many shares stop, and no need to sort them.
-fn stop_shares(amount: i128, weights: [Weight], rooms: [Room]) -> (i128, List<i128>) {
-  var rest = amount, open = weights.map(weight => i128(weight)), whole = open.sum()
+fn stop_shares(amount: i128, weights: [Weight], rooms: [Room]) -> (i128, List<Weight>) {
+  proved require rooms.size == weights.size and 0 < amount <= usable_room(weights, rooms)
+  claim has_stopped_some(amount, weights, rooms, result.0, result.1)
+  claim every i, weight in result.1 { result.0 * weight <= rooms[i] * result.1.sum() }
+
+  var rest = amount, open = copy weights, whole = weights.sum(weight => i128(weight))
+  proof room_needs_weight(weights, rooms)
+  prove open == weights
   loop {
+    invariant whole == open.sum() and has_stopped_some(amount, weights, rooms, rest, open)
     decreases whole
 
     whole_before = whole
     for at, room in rooms {
+      invariant whole == open.sum() and has_stopped_some(amount, weights, rooms, rest, open)
+      invariant whole <= whole_before
+      invariant if whole == whole_before {
+        every i in 0..at { rest * open[i] <= rooms[i] * whole }
+      }
+
       if would_pass(rest, open[at], whole, room) {
+        proof stopping_one(rest, open, rooms, at)
+        prove every i in 0..open.size {
+          if open[i] != weights[i] or i == at {
+            (rest - room) * weights[i] > rooms[i] * (whole - open[at])
+          }
+        } by {
+          still_passes(rest, whole, open[at], room, weights[i], rooms[i])
+        }
+
         rest -= room
         whole -= open[at]
         open[at] = 0
@@ -66,6 +106,25 @@ fn would_pass(amount: i128, weight: i128, whole: i128, room: i128) -> Bool {
 }
 
 fn wide_product(a: i128, b: i128) -> Integer { Integer.from_i128(a).mul(Integer.from_i128(b)) }
+
+// The shares whose weights have been taken out of `open` would all pass their rooms, and `rest` is
+// what they leave.
+spec fn has_stopped_some(
+  amount: Int,
+  weights: [Int],
+  rooms: [Int],
+  rest: Int,
+  open: [Int],
+) -> Bool {
+  open.size == weights.size
+    and rooms.size == weights.size
+    and open.sum() > 0
+    and rest > 0
+    and rest == amount - usable_room(weights, rooms) + usable_room(open, rooms)
+    and every i, weight in weights {
+      open[i] == weight or (open[i] == 0 and rest * weight > rooms[i] * open.sum())
+    }
+}
 
 // The room of the shares that have any weight.
 pub spec fn usable_room(weights: [Int], rooms: [Int]) -> Int {
@@ -101,4 +160,60 @@ spec fn is_fair_with_stops(
 // The numbers, with 0 in place of those that are marked.
 pub spec fn zeroed(numbers: [Int], marks: [Bool]) -> [Int] {
   range_list(0, numbers.size).map(i => if marks.get(i) == true { 0 } else { numbers[i] })
+}
+
+// Rounding can't take a share past a whole number that the exact share is within.
+proof fn rounding_stays_in_room(amount: Int, weights: [Int], shares: [Int], at: Int, room: Int) {
+  require is_fair(amount, weights, shares), 0 <= at < weights.size, weights.sum() > 0
+  require amount >= 0, weights[at] >= 0, amount * weights[at] <= room * weights.sum()
+  claim 0 <= shares[at] <= room and if weights[at] == 0 { shares[at] == 0 }
+}
+
+// Stopping a share leaves some weight open, since there's room for the whole amount. It raises the
+// other shares, so any that would have passed its room still would.
+proof fn stopping_one(rest: Int, open: [Int], rooms: [Int], at: Int) {
+  require open.size == rooms.size, 0 <= at < open.size, 0 <= rest <= usable_room(open, rooms)
+  require every weight in open { weight >= 0 }, every room in rooms { room >= 0 }
+  require rest * open[at] > rooms[at] * open.sum()
+  claim 0 < open[at] < open.sum() and rooms[at] < rest
+  claim usable_room(open.with_item_at(at, 0), rooms) == usable_room(open, rooms) - rooms[at]
+
+  after = open.with_item_at(at, 0)
+  prove 0 < open[at] <= open.sum()
+  prove rooms[at] < rest
+  sum_differs_at(
+    range_list(0, open.size),
+    at,
+    i => if open[i] > 0 { rooms[i] } else { 0 },
+    i => if after[i] > 0 { rooms[i] } else { 0 },
+  )
+
+  prove usable_room(after, rooms) == usable_room(open, rooms) - rooms[at]
+  room_needs_weight(after, rooms)
+}
+
+proof fn room_needs_weight(weights: [Int], rooms: [Int]) {
+  require every weight in weights { weight >= 0 }, usable_room(weights, rooms) > 0
+  claim weights.sum() > 0
+
+  prove any weight in weights { weight > 0 }
+}
+
+// The rate goes from `rest / whole` to `(rest - room) / (whole - weight)`, which is higher.
+proof fn still_passes(
+  rest: Int,
+  whole: Int,
+  weight: Int,
+  room: Int,
+  other_weight: Int,
+  other_room: Int,
+) {
+  require 0 < weight < whole, rest * weight > room * whole, other_weight >= 0
+  require rest * other_weight > other_room * whole
+  claim (rest - room) * other_weight > other_room * (whole - weight)
+
+  prove (rest - room) * whole > rest * (whole - weight)
+  prove (rest - room) * whole * other_weight >= rest * (whole - weight) * other_weight
+  prove rest * other_weight * (whole - weight) > other_room * whole * (whole - weight)
+  prove ((rest - room) * other_weight - other_room * (whole - weight)) * whole > 0
 }
