@@ -38,6 +38,17 @@ pub fn absorb(values: [Int], limits: [Limits], amount: i128, spread: Spread) -> 
   if values.is_empty() { fail :all_locked }
   is_rising = amount > 0
   rooms = List.filled_by(values.size, at => room_to_move(values[at], limits[at], is_rising))
+
+  // Adding up the rooms is a way to find the reach.
+  prove rooms.sum()
+    == if is_rising {
+      limits.sum(each => each.highest()) - values.sum()
+    } else {
+      values.sum() - limits.sum(each => each.lowest())
+    }
+
+  // An amount can't be out of reach on the other side.
+  prove limits.sum(each => each.lowest()) <= values.sum() <= limits.sum(each => each.highest())
   if amount.abs() > rooms.sum(room => i128(room)) { fail :out_of_range }
   if spread is :in_proportion
       and values.any(value => value > 0)
@@ -49,6 +60,19 @@ pub fn absorb(values: [Int], limits: [Limits], amount: i128, spread: Spread) -> 
     :evenly => divide_within(amount.abs(), List.filled(values.size, Weight(1)), rooms)
     :in_proportion => moves_in_proportion(amount.abs(), values, rooms)
   }
+
+  move_each(values, limits, moves, is_rising)
+}
+
+fn move_each(values: [Int], limits: [Limits], moves: [Share], is_rising: Bool) -> List<Int> {
+  proved require are_within(values, limits) and moves.size == values.size
+  proved require every i, move in moves {
+    0 <= move <= room_to_move(values[i], limits[i], is_rising)
+  }
+
+  claim are_within(result, limits)
+  claim result.sum() == values.sum() + if is_rising { moves.sum() } else { -moves.sum() }
+  claim moves == if is_rising { gains(values, result) } else { gains(result, values) }
 
   List.filled_by(
     values.size,
@@ -84,6 +108,10 @@ fn moves_in_proportion(amount: i128, values: [Int], rooms: [Room]) -> List<Share
   spec shared = moves
   for at, value in values {
     invariant moves.size == values.size
+
+    // A running sum keeps this proof short enough for `stet add`, which doesn't copy saved proofs.
+    invariant moves.sum()
+      == shared.sum() + range_list(0, at).sum(i => if values[i] != 0 { rooms[i] } else { 0 })
     invariant every i in 0..moves.size {
       moves[i] == if i < at and values[i] != 0 { rooms[i] } else { shared[i] }
     }
@@ -94,7 +122,6 @@ fn moves_in_proportion(amount: i128, values: [Int], rooms: [Room]) -> List<Share
   prove zeroed(moves, values.map(value => value != 0)) == shared
   prove weights == values.map(value => Int(value == 0))
   prove nonzero_room == usable_room(values.map(value => value.abs()), rooms)
-  prove moves.sum() == shared.sum() + nonzero_room
   moves
 }
 
@@ -128,7 +155,6 @@ fn scale(values: [Int], limits: [Limits], amount: i128) -> List<Int>? {
     after.push(Int(moved))
   }
 
-  prove gains(values, after) == shares
   after
 }
 

@@ -21,13 +21,12 @@ pub fn divide_within(amount: i128, weights: [Weight], rooms: [Room]) -> List<Sha
   claim is_fair_within(amount, weights, rooms, result)
 
   (rest, open) = stop_shares(amount, weights, rooms)
-  prove every weight in open { not is_too_large(rest, weight, open.sum()) }
   var shares = largest_remainder(rest, open, open.sum(weight => i128(weight))) catch _ { never }
+
+  // Rounding can't take a share past a whole number that the exact share is within.
   spec rounded = shares
   prove every i in 0..open.size {
     0 <= rounded[i] <= rooms[i] and if open[i] == 0 { rounded[i] == 0 }
-  } by {
-    rounding_stays_in_room(rest, open, rounded, i, rooms[i])
   }
 
   spec stopped = range_list(0, weights.size).map(i => open[i] != weights[i])
@@ -43,6 +42,8 @@ pub fn divide_within(amount: i128, weights: [Weight], rooms: [Room]) -> List<Sha
   prove zeroed(weights, stopped) == open and zeroed(shares, stopped) == rounded
   prove rest == amount - (rooms.sum() - zeroed(rooms, stopped).sum())
   prove shares.sum() == rounded.sum() + rooms.sum() - zeroed(rooms, stopped).sum()
+
+  // These are the stops that `is_fair_within` asks for.
   prove is_fair_with_stops(amount, weights, rooms, shares, stopped)
   shares
 }
@@ -162,13 +163,6 @@ pub spec fn zeroed(numbers: [Int], marks: [Bool]) -> [Int] {
   range_list(0, numbers.size).map(i => if marks.get(i) == true { 0 } else { numbers[i] })
 }
 
-// Rounding can't take a share past a whole number that the exact share is within.
-proof fn rounding_stays_in_room(amount: Int, weights: [Int], shares: [Int], at: Int, room: Int) {
-  require is_fair(amount, weights, shares), 0 <= at < weights.size, weights.sum() > 0
-  require amount >= 0, weights[at] >= 0, amount * weights[at] <= room * weights.sum()
-  claim 0 <= shares[at] <= room and if weights[at] == 0 { shares[at] == 0 }
-}
-
 // Stopping a share leaves some weight open, since there's room for the whole amount. It raises the
 // other shares, so any that would have passed its room still would.
 proof fn stopping_one(rest: Int, open: [Int], rooms: [Int], at: Int) {
@@ -180,7 +174,6 @@ proof fn stopping_one(rest: Int, open: [Int], rooms: [Int], at: Int) {
 
   after = open.with_item_at(at, 0)
   prove 0 < open[at] <= open.sum()
-  prove rooms[at] < rest
   sum_differs_at(
     range_list(0, open.size),
     at,
@@ -188,15 +181,12 @@ proof fn stopping_one(rest: Int, open: [Int], rooms: [Int], at: Int) {
     i => if after[i] > 0 { rooms[i] } else { 0 },
   )
 
-  prove usable_room(after, rooms) == usable_room(open, rooms) - rooms[at]
   room_needs_weight(after, rooms)
 }
 
 proof fn room_needs_weight(weights: [Int], rooms: [Int]) {
   require every weight in weights { weight >= 0 }, usable_room(weights, rooms) > 0
   claim weights.sum() > 0
-
-  prove any weight in weights { weight > 0 }
 }
 
 // The rate goes from `rest / whole` to `(rest - room) / (whole - weight)`, which is higher.
@@ -212,8 +202,5 @@ proof fn still_passes(
   require rest * other_weight > other_room * whole
   claim (rest - room) * other_weight > other_room * (whole - weight)
 
-  prove (rest - room) * whole > rest * (whole - weight)
-  prove (rest - room) * whole * other_weight >= rest * (whole - weight) * other_weight
   prove rest * other_weight * (whole - weight) > other_room * whole * (whole - weight)
-  prove ((rest - room) * other_weight - other_room * (whole - weight)) * whole > 0
 }
