@@ -90,7 +90,9 @@ fn stop_shares(amount: i128, weights: [Weight], rooms: [Room]) -> (i128, List<We
       }
     }
 
-    if whole == whole_before { return (rest, open) }
+    // It ends when nothing has stopped. `whole` is always above 0, but testing that lets an
+    // importer that says `must terminate` see that the loop ends, without this package's proofs.
+    if not (0 < whole < whole_before) { return (rest, open) }
   }
 }
 
