@@ -1,7 +1,7 @@
 # subtotals
 A Stet package for a table of integers whose axes are grouped into hierarchies, such as months
 inside quarters and products inside ranges. You can read a total at any level, or type over it and
-have the difference spread down to its unlocked cells.
+have the difference spread down to its unlocked cells, within any floors and ceilings that you set.
 
 Add it to your project, where DIR is this folder:
 
@@ -47,15 +47,24 @@ that takes an address fails with an `AddressError` if it names nothing.
 | `Member.group(name, members)` | Describes a group of positions and other groups, to any depth. |
 | `Member.group_of(name, names)` | Describes a group of positions alone. |
 | `Axis.new(name, members)` | Fails with an `AxisError` if it has no positions, or uses a name twice. |
-| `Table.new(axes)` | Makes a table of unlocked zeros. Fails with `TooLarge` above 2^48 cells and totals. |
+| `Table.new(axes)` | Makes a table of unlocked zeros, without limits. Fails with `TooLarge` above 2^48 cells and totals. |
 | `total(address)` | Returns a total, or one cell's value. |
 | `cells(address)` | Returns the cells under it in order of position, with the last axis changing fastest. |
-| `fill(address, values)` | Sets those cells, in that order. Fails with `WrongCount`, or with `LockedCell` if one that's locked would change. |
+| `fill(address, values)` | Sets those cells, in that order. Fails with `WrongCount`, or else `LockedCell` if one that's locked would change, or else `ValueBeyondLimit` if a value is beyond its cell's limits. |
 | `write(address, total, spread)` | Overwrites a total or a cell, and returns the `cells` and the other `totals` that changed, each with its `address`, `before` and `after`. |
 | `lock(address)`, `unlock(address)` | Locks or unlocks every cell under it. |
 | `is_locked(address)` | Says whether every cell under it is locked. |
+| `set_floor(address, floor)`, `set_ceiling(address, ceiling)` | Replaces that limit on every cell under it, locked or not. It moves no cell, and fails with `CellBeyondLimit` if one is already beyond it. |
+| `clear_floor(address)`, `clear_ceiling(address)` | Takes that limit off every cell under it. |
+| `limits(address)` | Returns each cell's `Limits`, in the order of `cells`. Its `floor` and `ceiling` are `none` where it has none. |
+| `reach(address)` | Returns its `lowest` and `highest` total: the locked cells at their values, plus the others all at their floors, or all at their ceilings. |
 
-A cell is an `Int`, and may be negative. A total is an `i128`, so it can't overflow.
+`LockedCell`, `ValueBeyondLimit` and `CellBeyondLimit` have the `index` of the first such cell, in
+the order of `cells`.
+
+A cell is an `Int`, and may be negative unless you give it a floor. It may equal its limit. Without a
+floor or a ceiling it's limited by that end of an `Int`'s range, which is what `Limits.lowest()` and
+`highest()` then return. A total is an `i128`, so it can't overflow.
 
 ## How a write is spread
 `:evenly` gives each unlocked cell the same share of the difference. `:in_proportion` scales them
@@ -64,14 +73,24 @@ and the leftover units go to the largest remainders, or in a tie to the earlier 
 cells differ in sign a share can be negative, and -0.5 is then -1 with a remainder of 0.5. Lowering
 a total works out the shares for raising it by as much, and takes those away.
 
-Writing the value that a total already has always succeeds. Any other write may fail with a
-`Refusal`:
+A cell whose exact share would take it past its limit stops at that limit. What's left is shared
+afresh among the other unlocked cells, by their values before the write, until none would pass, and
+only then are their shares rounded. So writing 122 evenly over 2, 50 and 100, with a floor of 0,
+gives 0, 36 and 86. In proportion, cells at zero get nothing until all the others have stopped, and
+then share the rest evenly.
+
+There's one exception. In proportion, where some unlocked cells are positive and some negative, no
+cell is stopped, and the write is refused unless every rounded share is within its cell's limits.
+
+Writing the value that a total already has always succeeds. Any other write fails with the first
+`Refusal` that applies:
 
 | Refusal | When |
 |-|-|
+| `:out_of_range` | The total is beyond ±2^111, which no table could hold. |
 | `:all_locked` | There's no unlocked cell under the address. |
-| `:no_proportions` | The spread is `:in_proportion`, and the unlocked cells cancel out, as 5 and -5 do. |
-| `:out_of_range` | A cell's share, once it's rounded, would take it outside the range of an `Int`, even if other cells have room. A total beyond ±2^111, which no table could hold, always gets this refusal. |
+| `:out_of_range` | The total is outside the address's `reach`. |
+| `:no_proportions` | Under that exception, the unlocked cells cancel out, as 5 and -5 do, or the result would break a limit. |
 
 ## Size and speed
 Every total is stored, so reading one needs no adding up. That takes 16 bytes for each possible
@@ -79,6 +98,11 @@ address and 9 more for each cell, however many are zero. Changing a cell updates
 so three axes of three levels mean 27 additions. In test/large_plan.stet, which has 1.2 million
 cells, writing one cell took about 2 µs. Writing the grand total took about 0.6 s, and the program
 peaked at 500 MB with the 1.9 million changes that this returned.
+
+Limits take no memory until you set one. Floors then take up to 16 bytes for each cell, and so do
+ceilings, until you clear them from the whole table in one call. With a different ceiling on each of
+those 1.2 million cells, a write that stopped most of them also took about 0.6 s. `reach` isn't
+stored, so it visits every cell under its address.
 
 The levels of the axes multiply, so more axes cost far more. With a million cells on six axes of two
 to six levels, each cell is under 2,880 totals. Filling them all took 8 s, and writing the grand
@@ -99,14 +123,25 @@ These hold for every input:
 - `cells` returns the cells that you described as being under an address, in order of position.
 - Every total is the exact sum of those cells.
 - `fill` sets those cells and no others. Given a known address, it's refused just when the number of
-  values is wrong, or one would change a locked cell, and `LockedCell` has the index of the first.
+  values is wrong, or else one would change a locked cell, or else one is beyond its cell's limits.
+  The last two give the index of the first.
 - `lock` and `unlock` affect just the cells under their address, and nothing else changes which
   cells are locked. `is_locked` is true just when they're all locked. A locked cell never changes.
+- No cell is ever below its floor or above its ceiling.
+- Setting or clearing a limit replaces just that limit, on just the cells under its address, and
+  moves no cell. Nothing else changes a limit, and `limits` reads them back. Given a known address,
+  a new limit is refused just when a cell is already beyond it, with the index of the first.
+- `reach` adds up the locked cells' values and the others' floors, or their ceilings. No total
+  outside it can be written. Every total within it can be written evenly, and in proportion too
+  unless the unlocked cells differ in sign.
 - A written total reads back exactly, and only the unlocked cells under it have moved.
-- Each cell's share is less than a unit from its exact share. Leftover units go to the largest
-  remainders, with ties settled by position.
+- A cell stops at its limit just when its exact share, at the rate that the others get, would pass
+  it. Each of the others is less than a unit from its exact share of the rest. Leftover units go to
+  the largest remainders, with ties settled by position.
+- In proportion, cells at zero get nothing unless all the others stop, and then share the rest
+  evenly. Where the unlocked cells differ in sign, none is stopped.
 - A write to a known address is only refused as the table of refusals says, and the reason that it
-  gives is true.
+  gives is the first that applies.
 - A write returns exactly the cells and the other totals that changed, once each. `total` reads each
   one's `before` at its address before the write, and its `after` afterward.
 - A call that fails changes nothing.
@@ -123,8 +158,10 @@ file that calls a table. It can say `must only panic explicitly`.
 ## What's only tested
 - That the lists of changes are in the order that NOTES.md gives.
 - The wording of each failure.
-- That a plan of 1.2 million cells works. test/large_plan.stet prints its times, and sets no limit
-  on them. Its memory was measured by hand.
+- That a plan of 1.2 million cells works, with limits and without. test/large_plan.stet prints its
+  times, and sets no limit on them. Its memory was measured by hand.
+- That a table without limits stores nothing for them.
 
 tests/model.tests also compares a table with a plain list of cells, on generated hierarchies and
-calls, with values up to both ends of an `Int`'s range.
+calls, with values and limits up to both ends of an `Int`'s range. It stops cells a round at a time,
+as "How a write is spread" describes.
