@@ -62,9 +62,9 @@ that takes an address fails with an `AddressError` if it names nothing.
 `LockedCell`, `ValueBeyondLimit` and `CellBeyondLimit` have the `index` of the first such cell, in
 the order of `cells`.
 
-A cell is an `Int`, and may be negative unless you give it a floor. It may equal its limit. Without a
-floor or a ceiling it's limited by that end of an `Int`'s range, which is what `Limits.lowest()` and
-`highest()` then return. A total is an `i128`, so it can't overflow.
+A cell is an `Int`, and may be negative unless you give it a floor. It may equal its limit. Without
+a floor or a ceiling it's limited by that end of an `Int`'s range, which is what `Limits.lowest()`
+and `highest()` then return. A total is an `i128`, so it can't overflow.
 
 ## How a write is spread
 `:evenly` gives each unlocked cell the same share of the difference. `:in_proportion` scales them
@@ -99,7 +99,7 @@ so three axes of three levels mean 27 additions. In test/large_plan.stet, which 
 cells, writing one cell took about 2 µs. Writing the grand total took about 0.6 s, and the program
 peaked at 500 MB with the 1.9 million changes that this returned.
 
-Limits take no memory until you set one. Floors then take up to 16 bytes for each cell, and so do
+Limits take no memory until you set one. Floors then take about 16 bytes for each cell, and so do
 ceilings, until you clear them from the whole table in one call. With a different ceiling on each of
 those 1.2 million cells, a write that stopped most of them also took about 0.6 s. `reach` isn't
 stored, so it visits every cell under its address.
