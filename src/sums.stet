@@ -134,7 +134,6 @@ pub proof fn sum_of_listed_cells(axes: [Axis], cells: [Int], subtotal: Int, list
   all = range_list(0, cells.size)
   covered = all.filter(cell => grid.covers(axes, subtotal, cell))
   prove every cell in listed { all[cell] == cell and all.has(cell) }
-  prove every cell in listed { covered.has(cell) }
   same_members_sorted(listed, covered, (a, b) => a < b)
 }
 
