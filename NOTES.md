@@ -1,7 +1,12 @@
 # Notes
 
 ## Open questions about the spec
-None is open. The owner has decided these:
+- **Should an undo get past a lock or a limit that was set after the write?** The ticket says that
+  each listed cell goes back, and mentions neither. Rules 3 and 4 outrank it, so the whole undo is
+  refused if it would change a locked cell, or put one beyond its limits. It succeeds once that lock
+  or limit is taken off.
+
+The owner has decided these:
 - **Cells may be negative, unless they're given a floor.** Without one, writing 70 evenly over 100,
   0 and 0 gives 90, -10 and -10.
 - **A cell with no room passes its share on.** Adding 1 evenly to the largest `Int` and 0 gives the
@@ -36,7 +41,12 @@ None is open. The owner has decided these:
 9. A fill changes only the cells under its address, and a refused one changes nothing.
 10. Setting or clearing a limit replaces that limit on every cell under its address, locked or not.
     It moves no cell and leaves every other limit alone, and a refused one changes nothing.
-11. No call panics, whatever I pass it, unless memory or the caller's stack runs out.
+11. Undoing a write that I've just made puts every cell and every total back exactly.
+12. An undo moves only the listed cells, and tells me of every cell and total that changed, and of
+    nothing else.
+13. An undo is refused if a listed cell no longer holds the value that the write gave it. A refused
+    undo changes nothing.
+14. No call panics, whatever I pass it, unless memory or the caller's stack runs out.
 
 ## Other rules
 - Locking a group locks its cells, and doesn't hold its total while they move. Unlocking any address
@@ -62,5 +72,13 @@ None is open. The owner has decided these:
 - A table with no axes is one cell, whose address is the empty list.
 - `fill` is for loading values, and returns no list of changes. It checks the address, then the
   number of values, then all the locks, and then the limits.
+- An undo checks the whole list's form, then that every cell still holds its `after`, then all the
+  locks, and then the limits. Each refusal gives the index in the list of the first cell at fault.
+- Each entry's form is checked for its address, then for being a cell, then for coming after the
+  entry before it, and then for both of its values fitting in 64 bits. So in a, b, a the second a is
+  out of order, and in a, a it's repeated. A group of one position is a total, and not a cell.
+- An undo goes by values alone, since the table keeps no history. It accepts a cell that was changed
+  and then changed back, and a list that was made by hand or by another table. An entry whose
+  `before` is its `after` moves nothing, so a lock doesn't refuse it, and it isn't reported.
 - Changed cells are listed in order of position. Changed totals are in the same order, with each
   axis's groups after all of its positions, and each group after the groups inside it.
