@@ -225,8 +225,20 @@ internal fn Axis.members_overlapping(self, member: Size) -> List<Int> {
     }
   }
 
+  @members_over_any(@positions_in(member))
+}
+
+// Returns the members that include any of these positions.
+internal fn Axis.members_over_any(self, positions: [Int]) -> List<Int> {
+  proved require every position in positions { 0 <= position < @position_count() }
+  claim is_ascending_below(result, @member_count())
+  claim every other: Int {
+    every position in positions {
+      if @includes(other, position) { result.has(other) }
+    }
+  }
+
   var members = List<Int>()
-  positions = @positions_in(member)
   for at, position in positions {
     invariant every other in members { 0 <= other < @member_count() }
     invariant every done in positions[..at] {

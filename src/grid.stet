@@ -89,6 +89,30 @@ pub fn subtotals_overlapping(axes: [Axis], subtotal: Int) -> List<Int> {
   combine(outer, axis.members_overlapping(subtotal % axis.member_count()), axis.member_count())
 }
 
+// Returns the subtotals that any of these cells counts toward, and maybe others, since it takes
+// each axis by itself. That's far cheaper than merging the subtotals over each cell, and for cells
+// under one subtotal it never gives more than `subtotals_overlapping` does.
+pub fn subtotals_around(axes: [Axis], cells: [Int]) -> List<Int> {
+  require axes.size <= max_axes
+  proved require fits(axes) and every cell in cells { 0 <= cell < cell_count(axes) }
+  claim is_ascending_below(result, subtotal_count(axes))
+  claim every subtotal: Int {
+    every cell in cells {
+      if covers(axes, subtotal, cell) { result.has(subtotal) }
+    }
+  }
+
+  claim terminates
+  decreases axes.size
+
+  axis = axes.last() else return [0]
+
+  outer_cells = distinct(cells.map(cell => cell / axis.position_count()))
+  positions = distinct(cells.map(cell => cell % axis.position_count()))
+  outer = subtotals_around(axes[..axes.size - 1], outer_cells)
+  combine(outer, axis.members_over_any(positions), axis.member_count())
+}
+
 // Whether a subtotal is a single cell, with no group on any axis.
 pub fn is_cell(axes: [Axis], subtotal: Int) -> Bool {
   claim result == has_only_positions(axes, subtotal)
@@ -100,6 +124,14 @@ pub fn is_cell(axes: [Axis], subtotal: Int) -> Bool {
   }
 
   true
+}
+
+fn distinct(take numbers: List<Int>) -> List<Int> {
+  claim every n: Int { result.has(n) == (old numbers).has(n) }
+
+  numbers.sort()
+  numbers.dedup()
+  numbers
 }
 
 // Follows each of the outer numbers with each of the digits.

@@ -26,3 +26,17 @@ test "the last axis changes fastest" {
 test "a cell counts toward itself, its row, its column and the grand total" {
   expect subtotals_over([pair(), pair()], 2) == [3, 5, 6, 8]
 }
+
+test "the subtotals around one cell are just those that it counts toward" {
+  axes = [pair(), pair(), pair()]
+  cell = each(0..8)
+  expect subtotals_around(axes, [cell]) == subtotals_over(axes, cell)
+}
+
+test "the subtotals around several cells mix the members over them on each axis" {
+  axes = [pair(), pair()]
+  expect subtotals_around(axes, []).is_empty()
+  expect subtotals_around(axes, [2, 3]) == [3, 4, 5, 6, 7, 8]
+  expect subtotals_around(axes, [1, 3]) == [1, 2, 4, 5, 7, 8]
+  expect subtotals_around(axes, [0, 3]) == [0, 1, 2, 3, 4, 5, 6, 7, 8]
+}
