@@ -126,6 +126,22 @@ pub fn is_cell(axes: [Axis], subtotal: Int) -> Bool {
   true
 }
 
+// Returns the number that a subtotal has among the cells, where it's a single cell.
+pub fn cell_at(axes: [Axis], subtotal: Int) -> Int {
+  require axes.size <= max_axes
+  proved require fits(axes) and 0 <= subtotal < subtotal_count(axes)
+  proved require has_only_positions(axes, subtotal)
+  claim 0 <= result < cell_count(axes)
+  claim every cell: Int { covers(axes, subtotal, cell) == (cell == result) }
+  claim terminates
+  decreases axes.size
+
+  axis = axes.last() else return 0
+
+  outer = cell_at(axes[..axes.size - 1], subtotal / axis.member_count())
+  outer * axis.position_count() + subtotal % axis.member_count()
+}
+
 fn distinct(take numbers: List<Int>) -> List<Int> {
   claim every n: Int { result.has(n) == (old numbers).has(n) }
 

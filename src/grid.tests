@@ -40,3 +40,8 @@ test "the subtotals around several cells mix the members over them on each axis"
   expect subtotals_around(axes, [1, 3]) == [1, 2, 4, 5, 7, 8]
   expect subtotals_around(axes, [0, 3]) == [0, 1, 2, 3, 4, 5, 6, 7, 8]
 }
+
+test "a subtotal that's a single cell has a number among the cells too" {
+  expect [0, 1, 3, 4].map(subtotal => cell_at([pair(), pair()], subtotal)) == [0, 1, 2, 3]
+  expect cell_at([], 0) == 0
+}
