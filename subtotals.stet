@@ -16,6 +16,7 @@ import ./src/changes { Outcome, Snapshot }
 import ./src/described { address_of_cell, addresses_under }
 import ./src/grid
 import ./src/limits as limiting { LimitList }
+import ./src/listed as listing { listed_cells }
 import ./src/spread as spreading { absorb, differ_in_sign, is_justified, is_spread_fairly }
 import ./src/sums { Sums, max_sum, sum_of_listed_cells, sum_under }
 
@@ -28,6 +29,8 @@ pub type Spread = spreading.Spread
 pub type Refusal = spreading.Refusal
 pub type Change = changes.Change
 pub type Changes = changes.Changes
+pub type MalformedChange = listing.MalformedChange
+pub type Flaw = listing.Flaw
 
 pub type Table { sums: Sums, locked: List<Bool>, floors: LimitList, ceilings: LimitList }
   claim @locked.size == @sums.cells.size
@@ -85,6 +88,15 @@ pub data CellBeyondLimit { index: Size }
 
 CellBeyondLimit is Shown {
   fn text(self) -> Text { "the cell at index {@index} is already beyond the new limit" }
+}
+
+// The cell at this index of a list of changes no longer holds the value that the write gave it.
+pub data StaleChange { index: Size }
+
+StaleChange is Shown {
+  fn text(self) -> Text {
+    "the cell at index {@index} no longer holds the value that the write gave it"
+  }
 }
 
 // Every cell starts at 0, unlocked and without limits.
@@ -175,14 +187,7 @@ pub fn Table.fill(edit self, address: [Text], values: [Int])
 
   cells = @cells_under(address)
   if values.size != cells.size { fail WrongCount { values: values.size, cells: cells.size } }
-  for index, cell in cells {
-    if @locked[cell] and values[index] != @sums.cells[cell] { fail LockedCell { index } }
-  }
-
-  for index, cell in cells {
-    if not @limits_of(cell).allows(values[index]) { fail ValueBeyondLimit { index } }
-  }
-
+  @check_locks_and_limits(cells, values)
   @sums.set_each(cells, values)
 }
 
@@ -264,6 +269,22 @@ pub fn Table.write(edit self, address: [Text], total: i128, spread: Spread) -> C
   snapshot = Snapshot(@sums.subtotals, grid.subtotals_overlapping(@sums.axes, subtotal))
   @sums.set_each(free, values)
   snapshot.changes(@sums.axes, subtotal, @sums.subtotals)
+}
+
+// Puts each cell that a write changed back to its value before that write, and ignores the totals
+// that are listed. Returns the cells and all the totals that changed, so undoing that is a redo.
+pub fn Table.undo(edit self, write: Changes) -> Changes
+    fails MalformedChange | StaleChange | LockedCell | ValueBeyondLimit {
+  cells = listed_cells(@sums.axes, write.cells)
+  for index, cell in cells {
+    if @sums.cells[cell] != write.cells[index].after { fail StaleChange { index } }
+  }
+
+  values = write.cells.map(change => Int(change.before))
+  @check_locks_and_limits(cells, values)
+  snapshot = Snapshot(@sums.subtotals, grid.subtotals_around(@sums.axes, cells))
+  @sums.set_each(cells, values)
+  snapshot.changes(@sums.axes, none, @sums.subtotals)
 }
 
 // Locks every cell under an address.
@@ -426,6 +447,20 @@ pub fn Table.reach(self, address: [Text]) -> Reach fails AddressError {
     highest: cells.sum(
       cell => i128(if @locked[cell] { @sums.cells[cell] } else { @limits_of(cell).highest() })
     ),
+  }
+}
+
+// Fails unless each of the cells may be given its value.
+fn Table.check_locks_and_limits(self, cells: [Int], values: [Int])
+    fails LockedCell | ValueBeyondLimit {
+  proved require values.size == cells.size and every cell in cells { 0 <= cell < @locked.size }
+
+  for index, cell in cells {
+    if @locked[cell] and values[index] != @sums.cells[cell] { fail LockedCell { index } }
+  }
+
+  for index, cell in cells {
+    if not @limits_of(cell).allows(values[index]) { fail ValueBeyondLimit { index } }
   }
 }
 

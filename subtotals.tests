@@ -275,6 +275,8 @@ test "each failure says what's wrong" {
   expect "{LockedCell { index: 1 }}" == "the value at index 1 would change a locked cell"
   expect "{ValueBeyondLimit { index: 1 }}" == "the value at index 1 is beyond its cell's limits"
   expect "{CellBeyondLimit { index: 1 }}" == "the cell at index 1 is already beyond the new limit"
+  expect "{StaleChange { index: 1 }}"
+    == "the cell at index 1 no longer holds the value that the write gave it"
   expect "{Refusal.all_locked}" == "there is no unlocked cell under this total"
   expect "{Refusal.no_proportions}"
     == "the unlocked cells differ in sign, and either cancel out or would break a limit if scaled"

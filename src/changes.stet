@@ -1,4 +1,4 @@
-// Says what a write changed, in the caller's own names.
+// Says what a write or an undo changed, in the caller's own names.
 
 must only panic explicitly
 
@@ -8,7 +8,8 @@ import ./grid
 
 pub data Change { address: List<Text>, before: i128, after: i128 }
 
-// The cells are in order of position, and `totals` leaves out the total that was written.
+// The cells are in order of position. After a write, `totals` leaves out the total that was
+// written.
 pub data Changes { cells: List<Change> = [], totals: List<Change> = [] }
 
 // Holds the values of just those subtotals that a write could change, so that a small write to a
@@ -32,7 +33,7 @@ pub fn Snapshot.new(subtotals: [i128], take watched: List<Int>) -> Snapshot {
   }
 }
 
-pub fn Snapshot.changes(self, axes: [Axis], written: Int, now: [i128]) -> Changes {
+pub fn Snapshot.changes(self, axes: [Axis], written: Int?, now: [i128]) -> Changes {
   proved require axes.size <= grid.max_axes
   proved require now.size == grid.subtotal_count(axes) and now.size == @all.size
   proved require every subtotal in 0..now.size {
@@ -62,8 +63,8 @@ pub fn Snapshot.changes(self, axes: [Axis], written: Int, now: [i128]) -> Change
   Changes { cells, totals }
 }
 
-// All of a table's subtotals, before and after one of them was written.
-pub spec data Outcome { axes: List<Axis>, written: Int, before: List<i128>, after: List<i128> }
+// All of a table's subtotals, before and after a change. An undo has no `written` one.
+pub spec data Outcome { axes: List<Axis>, written: Int?, before: List<i128>, after: List<i128> }
 
 // Exactly those that differ are listed, once each and in order.
 pub spec fn Outcome.is_reported_by(self, changes: Changes) -> Bool {
