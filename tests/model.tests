@@ -3,8 +3,8 @@
 
 import big { Integer }
 import subtotals {
-  Axis, CellBeyondLimit, Change, Limits, LockedCell, Member, Reach, Refusal, Spread, Table,
-  ValueBeyondLimit, WrongCount,
+  Axis, CellBeyondLimit, Change, Changes, Flaw, Limits, LockedCell, MalformedChange, Member, Reach,
+  Refusal, Spread, StaleChange, Table, ValueBeyondLimit, WrongCount,
 }
 
 // An axis is drawn as an outline, which is read from left to right.
@@ -28,7 +28,18 @@ type Target =
 type Side = floor | ceiling
 type Limit = cleared | at(Value) | beside(Small)
 
-// A u16 picks one of the table's addresses.
+// What's done to one entry of a list of changes, before it's undone.
+type Damage =
+  | dropped
+  | doubled
+  | swapped
+  | misnamed
+  | readdressed(u16)
+  | before(Value)
+  | too_wide(Bool)
+
+// A u16 picks one of the table's addresses. In an undo it picks what an earlier write or undo
+// returned, or one of its entries.
 type Step =
   | fill(u16, List<Value>)
   | lock(u16)
@@ -36,6 +47,8 @@ type Step =
   | write(u16, Target, Spread)
   | limit(u16, Side, Limit)
   | limit_each(Side, List<Limit>)
+  | undo(u16)
+  | undo_damaged(u16, List<(u16, Damage)>)
 
 type Steps = List<Step> where it.size <= 12
 
@@ -49,7 +62,8 @@ data Cell {
 }
 
 // The addresses are in the order that changes are listed in, which puts the grand total last.
-data Model { cells: List<Cell>, addresses: List<List<Text>> }
+// `history` has what each write and undo returned, if it changed anything.
+data Model { cells: List<Cell>, addresses: List<List<Text>>, history: List<Changes> = [] }
 
 fn Cell.is_under(self, address: [Text]) -> Bool {
   every axis, name in address { @names[axis].has(name) }
@@ -109,6 +123,50 @@ fn Model.written(self, address: [Text], total: i128, spread: Spread) -> Model fa
 
     return after
   }
+}
+
+fn Model.undone(self, changes: [Change]) -> Model
+    fails MalformedChange | StaleChange | LockedCell | ValueBeyondLimit {
+  cells = @cells.map(cell => cell.address())
+  var listed = List<Int>()
+  for index, change in changes {
+    if @flaw(change, listed) is some(flaw) { fail MalformedChange { index, flaw } }
+    listed.push(cells.find(change.address) else panic("it has no flaw"))
+  }
+
+  var after = copy self
+  for k, i in listed { after.cells[i].value = Int(changes[k].before) }
+  for index, i in listed {
+    if @cells[i].value != changes[index].after { fail StaleChange { index } }
+  }
+
+  if listed.find_where(i => @cells[i].is_locked and after.cells[i] != @cells[i]) is some(index) {
+    fail LockedCell { index }
+  }
+
+  if listed.find_where(i => not after.cells[i].is_within_limits()) is some(index) {
+    fail ValueBeyondLimit { index }
+  }
+
+  after
+}
+
+// The only unknown address that's drawn is the empty one.
+fn Model.flaw(self, change: Change, earlier: [Int]) -> Flaw? {
+  if not @addresses.has(change.address) {
+    return :unknown_address(:wrong_length(0, @addresses[0].size))
+  }
+
+  i = @cells.find_where(cell => cell.address() == change.address) else return :not_a_cell
+  if earlier.any(other => other > i) { return :out_of_order }
+  if earlier.has(i) { return :repeated }
+  if [change.before, change.after].any(
+    value => value < Int.min_value() or value > Int.max_value()
+  ) {
+    return :out_of_range
+  }
+
+  none
 }
 
 fn Model.reach(self, address: [Text]) -> (i128, i128) {
@@ -292,7 +350,53 @@ fn check_write(edit table: Table, edit model: Model, address: [Text], total: i12
   others = model.addresses.filter(other => other != address and not cells.has(other))
   expect changes.cells == changes_between(model, after, cells)
   expect changes.totals == changes_between(model, after, others)
+
+  // Undoing it straight away puts everything back.
+  var undone = copy table
+  _ = undone.undo(changes)
+  expect model.addresses.all(each => undone.total(each) == model.total(each))
+
   model = after
+  if not changes.cells.is_empty() { model.history.push(changes) }
+}
+
+fn check_undo(edit table: Table, edit model: Model, pick: u16, damages: [(u16, Damage)]) {
+  choices = model.history.reversed() + [Changes {}]
+  var write = copy choices[Int(pick) % choices.size]
+  for (at, damage) in damages {
+    if write.cells.is_empty() { break }
+    damage_entry(edit write.cells, Int(at) % write.cells.size, damage, model.addresses)
+  }
+
+  after = model.undone(write.cells) catch expected {
+    _ = table.undo(write) catch refusal {
+      expect "{refusal}" == "{expected}"
+      return
+    }
+
+    panic("the undo should have been refused, because {expected}")
+  }
+
+  changes = table.undo(write)
+  cells = model.cells.map(cell => cell.address())
+  totals = model.addresses.filter(address => not cells.has(address))
+  expect changes.cells == changes_between(model, after, cells)
+  expect changes.totals == changes_between(model, after, totals)
+  model = after
+  if not changes.cells.is_empty() { model.history.push(changes) }
+}
+
+fn damage_entry(edit changes: List<Change>, at: Int, damage: Damage, addresses: [List<Text>]) {
+  match damage {
+    :dropped => _ = changes.remove(at)
+    :doubled => changes.insert(at, copy changes[at])
+    :swapped => changes.swap(at, changes.size - 1)
+    :misnamed => changes[at].address = []
+    :readdressed(pick) => changes[at].address = picked(addresses, pick)
+    :before(value) => changes[at].before = value.number()
+    :too_wide(true) => changes[at].before = i128(Int.max_value()) + 1
+    :too_wide(false) => changes[at].after = i128(Int.min_value()) - 1
+  }
 }
 
 fn check_reads(table: Table, model: Model) {
@@ -333,6 +437,8 @@ test "a table agrees with a plain list of cells" (
       :limit(pick, side, limit) =>
         check_limit(edit table, edit model, picked(addresses, pick), side, limit)
       :limit_each(side, pattern) => check_limit_each(edit table, edit model, side, pattern)
+      :undo(pick) => check_undo(edit table, edit model, pick, [])
+      :undo_damaged(pick, damages) => check_undo(edit table, edit model, pick, damages)
       :write(pick, target, spread) => {
         address = picked(addresses, pick)
         total: i128 = match target {
@@ -376,6 +482,49 @@ test "a row with close limits agrees with it too" (row: LimitedRow, signs: Signs
     var written = copy table, expected = copy model
     check_write(edit written, edit expected, ["all"], lowest + offset, spread)
     expect written.cells(["all"]) == expected.cells.map(cell => cell.value)
+  }
+}
+
+// Those steps seldom find much to undo either, so here a few writes come first.
+type Writes = List<(u16, Small, Spread)> where 1 <= it.size <= 3
+type Obstacle = lock(u16) | limit(u16, Side)
+type Obstacles = List<Obstacle> where it.size <= 2
+type Damages = List<(u16, Damage)> where it.size <= 2
+
+test "undoing recent writes agrees with it too" (
+  outlines: Outlines,
+  start: List<Value>,
+  writes: Writes,
+  obstacles: Obstacles,
+  damages: Damages,
+) {
+  var model = Model { cells: [Cell { names: [] }], addresses: [[]] }, axes = List<Axis>()
+  for outline in outlines { axes.push(add_axis(edit model, outline)) }
+  var table = Table.new(axes)
+  addresses = model.addresses.reversed()
+  check_fill(edit table, edit model, addresses[0], start)
+  for (pick, offset, spread) in writes {
+    address = picked(addresses, pick)
+    check_write(edit table, edit model, address, model.total(address) + offset * 3, spread)
+  }
+
+  for obstacle in obstacles {
+    match obstacle {
+      :lock(pick) => {
+        table.lock(picked(addresses, pick))
+        for i in model.indexes_under(picked(addresses, pick)) { model.cells[i].is_locked = true }
+      }
+      :limit(pick, side) =>
+        check_limit(edit table, edit model, picked(addresses, pick), side, :beside(0))
+    }
+  }
+
+  for pick in 0..model.history.size {
+    for harm in [List<(u16, Damage)>(), damages] {
+      var undone = copy table, expected = copy model
+      check_undo(edit undone, edit expected, u16(pick), harm)
+      check_reads(undone, expected)
+    }
   }
 }
 
