@@ -54,7 +54,45 @@ fn main() {
 
   check_grand_total(plan, plan.total(everything))
 
+  undo_and_redo(edit plan)
+  undo_single_cells(edit plan)
   for spread in subtotals.Spread.all { write_within_limits(plan, spread) }
+}
+
+fn undo_and_redo(edit plan: Table) {
+  before = plan.cells(everything)
+  wanted = plan.total(everything) + 123_456_789
+  var changes = plan.write(everything, wanted, :evenly)
+  after = plan.cells(everything)
+  other_totals = changes.totals.size
+  for (label, expected) in [("Undo a write to the grand total", before), ("Redo it", after)] {
+    timed(label, () => {
+      changes = plan.undo(changes)
+      "{changes.cells.size} cells and {changes.totals.size} totals changed"
+    })
+
+    if plan.cells(everything) != expected { panic("every cell should have gone back") }
+    if changes.cells.size != cell_count or changes.totals.size != other_totals + 1 {
+      panic("it should report what the write did, and the grand total too")
+    }
+
+    check_grand_total(plan, expected.sum())
+  }
+}
+
+fn undo_single_cells(edit plan: Table) {
+  before = plan.cells(everything)
+  writes = List.filled_by(100_000, n => {
+    plan.write(["month {n % 24}", "product {n % 997}", "store {n % 49}"], -1 - n, :evenly)
+  })
+
+  timed("Undo 100,000 writes to single cells", () => {
+    for write in reverse writes { _ = plan.undo(write) }
+    "the total is {plan.total(everything)}"
+  })
+
+  if plan.cells(everything) != before { panic("every cell should have gone back") }
+  check_grand_total(plan, before.sum())
 }
 
 // Gives every cell a ceiling of its own, and raises the grand total so far that most of them stop.
