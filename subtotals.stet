@@ -16,7 +16,7 @@ import ./src/changes { Outcome, Snapshot }
 import ./src/described { address_of_cell, addresses_under }
 import ./src/grid
 import ./src/limits as limiting { LimitList }
-import ./src/listed as listing { listed_cells }
+import ./src/listed as listing { cells_named, is_first_flaw, is_well_formed, listed_cells }
 import ./src/spread as spreading { absorb, differ_in_sign, is_justified, is_spread_fairly }
 import ./src/sums { Sums, max_sum, sum_of_listed_cells, sum_under }
 
@@ -275,6 +275,69 @@ pub fn Table.write(edit self, address: [Text], total: i128, spread: Spread) -> C
 // that are listed. Returns the cells and all the totals that changed, so undoing that is a redo.
 pub fn Table.undo(edit self, write: Changes) -> Changes
     fails MalformedChange | StaleChange | LockedCell | ValueBeyondLimit {
+  spec listed = cells_named((old @sums).axes, write.cells)
+
+  claim (fails MalformedChange) == not is_well_formed(@sums.axes, write.cells)
+  claim if fails MalformedChange(malformed) { is_first_flaw(malformed, @sums.axes, write.cells) }
+
+  // Each listed cell goes back, and none had been given another value. Or else nothing has changed.
+  claim if succeeds {
+    every change in write.cells {
+      (old self).total(change.address) == change.after and @total(change.address) == change.before
+    }
+  } else {
+    identical(self, old self)
+  }
+
+  // No other cell moves.
+  claim if succeeds {
+    every cell, value in old @sums.cells {
+      @sums.cells[cell] == value or any change in write.cells {
+        grid.covers(@sums.axes, locate(@sums.axes, change.address), cell)
+      }
+    }
+  }
+
+  // A well-formed list is only refused for the first cell that holds another value now, or else for
+  // the first that's locked and would change, or else for the first that would pass a limit.
+  claim if is_well_formed(@sums.axes, write.cells) {
+    if any i, cell in listed { (old @sums.cells)[cell] != write.cells[i].after } {
+      fails StaleChange(first)
+        and first.index < listed.size
+        and (old @sums.cells)[listed[first.index]] != write.cells[first.index].after
+        and every i in 0..first.index { (old @sums.cells)[listed[i]] == write.cells[i].after }
+    } else if any i, cell in listed { (old self).forbids(cell, write.cells[i].before) } {
+      fails LockedCell(first)
+        and first.index < listed.size
+        and (old self).forbids(listed[first.index], write.cells[first.index].before)
+        and every i in 0..first.index { not (old self).forbids(listed[i], write.cells[i].before) }
+    } else if any i, cell in listed { not @limits_of(cell).allows(Int(write.cells[i].before)) } {
+      fails ValueBeyondLimit(first)
+        and first.index < listed.size
+        and not @limits_of(listed[first.index]).allows(Int(write.cells[first.index].before))
+        and every i in 0..first.index { @limits_of(listed[i]).allows(Int(write.cells[i].before)) }
+    } else {
+      succeeds
+    }
+  }
+
+  // It returns all that changed, and nothing else.
+  claim if succeeds {
+    Outcome {
+      axes: @sums.axes,
+      written: none,
+      before: old @sums.subtotals,
+      after: @sums.subtotals,
+    }.is_reported_by(result)
+  }
+
+  // Each change can be read at its address.
+  claim if succeeds {
+    every change in result.cells + result.totals {
+      (old self).total(change.address) == change.before and @total(change.address) == change.after
+    }
+  }
+
   cells = listed_cells(@sums.axes, write.cells)
   for index, cell in cells {
     if @sums.cells[cell] != write.cells[index].after { fail StaleChange { index } }
@@ -283,7 +346,9 @@ pub fn Table.undo(edit self, write: Changes) -> Changes
   values = write.cells.map(change => Int(change.before))
   @check_locks_and_limits(cells, values)
   snapshot = Snapshot(@sums.subtotals, grid.subtotals_around(@sums.axes, cells))
+  proof listing.addresses_read_their_cells(@sums, write.cells)
   @sums.set_each(cells, values)
+  proof listing.addresses_read_their_cells(@sums, write.cells)
   snapshot.changes(@sums.axes, none, @sums.subtotals)
 }
 

@@ -91,6 +91,28 @@ pub spec fn is_named(axes: [Axis], subtotal: Int, address: [Text]) -> Bool {
     and is_named(axes[..axes.size - 1], subtotal / axis.member_count(), address[..address.size - 1])
 }
 
+// The subtotal that a known address names.
+pub spec fn subtotal_named(axes: [Axis], address: [Text]) -> Int {
+  axis = axes.last() else return 0
+  name = address.last() else return 0
+  outer = subtotal_named(axes[..axes.size - 1], address[..address.size - 1])
+  outer * axis.member_count() + (axis.find(name) else 0)
+}
+
+pub proof fn name_leads_back(axes: [Axis], subtotal: Int, address: [Text]) {
+  require is_named(axes, subtotal, address)
+  claim is_known(axes, address) and subtotal_named(axes, address) == subtotal
+
+  named_is_known(axes, subtotal, address)
+  if axes.last() is some(axis) {
+    name_leads_back(
+      axes[..axes.size - 1],
+      subtotal / axis.member_count(),
+      address[..address.size - 1],
+    )
+  }
+}
+
 proof fn named_is_known(axes: [Axis], subtotal: Int, address: [Text]) {
   require is_named(axes, subtotal, address)
   claim is_known(axes, address)

@@ -131,8 +131,7 @@ pub fn cell_at(axes: [Axis], subtotal: Int) -> Int {
   require axes.size <= max_axes
   proved require fits(axes) and 0 <= subtotal < subtotal_count(axes)
   proved require has_only_positions(axes, subtotal)
-  claim 0 <= result < cell_count(axes)
-  claim every cell: Int { covers(axes, subtotal, cell) == (cell == result) }
+  claim 0 <= result < cell_count(axes) and result == cell_number(axes, subtotal)
   claim terminates
   decreases axes.size
 
@@ -216,6 +215,13 @@ pub spec fn has_only_positions(axes: [Axis], subtotal: Int) -> Bool {
     and has_only_positions(axes[..axes.size - 1], subtotal / axis.member_count())
 }
 
+// Reads a subtotal's members as positions.
+pub spec fn cell_number(axes: [Axis], subtotal: Int) -> Int {
+  axis = axes.last() else return 0
+  cell_number(axes[..axes.size - 1], subtotal / axis.member_count()) * axis.position_count()
+    + subtotal % axis.member_count()
+}
+
 pub spec fn cell_count(axes: [Axis]) -> Int {
   claim 1 <= result <= subtotal_count(axes)
 
@@ -244,4 +250,16 @@ pub proof fn each_axis_doubles_the_subtotals(axes: [Axis]) {
   claim if fits(axes) { axes.size <= max_axes }
 
   if axes.size > 0 { each_axis_doubles_the_subtotals(axes[..axes.size - 1]) }
+}
+
+pub proof fn covers_its_own_cell_alone(axes: [Axis], subtotal: Int) {
+  require 0 <= subtotal < subtotal_count(axes), has_only_positions(axes, subtotal)
+  claim 0 <= cell_number(axes, subtotal) < cell_count(axes)
+  claim every cell: Int {
+    covers(axes, subtotal, cell) == (cell == cell_number(axes, subtotal))
+  }
+
+  if axes.last() is some(axis) {
+    covers_its_own_cell_alone(axes[..axes.size - 1], subtotal / axis.member_count())
+  }
 }

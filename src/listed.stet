@@ -2,10 +2,13 @@
 
 must only panic explicitly
 
-import ./address { AddressError, locate }
+import ./address {
+  AddressError, is_first_mistake, is_known, locate, name_leads_back, subtotal_named,
+}
 import ./axis { Axis, is_ascending_below }
 import ./changes { Change }
 import ./grid
+import ./sums { Sums, lone_cell_is_its_subtotal }
 
 // The entry at this index is the first that's malformed.
 pub data MalformedChange { index: Size, flaw: Flaw }
@@ -30,12 +33,19 @@ MalformedChange is Shown {
 // Returns the number of each cell in the list.
 pub fn listed_cells(axes: [Axis], changes: [Change]) -> List<Int> fails MalformedChange {
   proved require grid.fits(axes) and axes.size <= grid.max_axes
+  claim succeeds == is_well_formed(axes, changes)
+  claim if fails malformed { is_first_flaw(malformed, axes, changes) }
   claim if succeeds {
-    result.size == changes.size and is_ascending_below(result, grid.cell_count(axes))
+    result == cells_named(axes, changes) and is_ascending_below(result, grid.cell_count(axes))
   }
 
   var cells = List<Int>()
   for index, change in changes {
+    invariant cells.size == index and is_ascending_below(cells, grid.cell_count(axes))
+    invariant every i in 0..index {
+      is_sound(axes, changes[i]) and cells[i] == cell_named(axes, changes[i])
+    }
+
     cell = checked_cell(axes, change, cells.last()) catch flaw {
       fail MalformedChange { index, flaw }
     }
@@ -48,8 +58,15 @@ pub fn listed_cells(axes: [Axis], changes: [Change]) -> List<Int> fails Malforme
 
 fn checked_cell(axes: [Axis], change: Change, previous: Int?) -> Int fails Flaw {
   proved require grid.fits(axes) and axes.size <= grid.max_axes
+  claim succeeds
+    == (is_sound(axes, change) and if previous is some(last) { last < cell_named(axes, change) })
+  claim if fails flaw { has_flaw(axes, change, previous, flaw) }
+  claim if succeeds {
+    result == cell_named(axes, change) and 0 <= result < grid.cell_count(axes)
+  }
 
   subtotal = locate(axes, change.address) catch error { fail Flaw.unknown_address(error) }
+  proof name_leads_back(axes, subtotal, change.address)
   if not grid.is_cell(axes, subtotal) { fail :not_a_cell }
 
   cell = grid.cell_at(axes, subtotal)
@@ -59,4 +76,76 @@ fn checked_cell(axes: [Axis], change: Change, previous: Int?) -> Int fails Flaw 
 
   if Int.of(change.before) is none or Int.of(change.after) is none { fail :out_of_range }
   cell
+}
+
+// Each entry is to a later cell than those before it, and has values that fit in an Int.
+pub spec fn is_well_formed(axes: [Axis], changes: [Change]) -> Bool {
+  every j, change in changes {
+    is_sound(axes, change)
+      and every i in 0..j { cell_named(axes, changes[i]) < cell_named(axes, change) }
+  }
+}
+
+// Whether the list is well formed up to this entry, which has the flaw that's given.
+pub spec fn is_first_flaw(malformed: MalformedChange, axes: [Axis], changes: [Change]) -> Bool {
+  index = malformed.index
+  index < changes.size
+    and is_well_formed(axes, changes[..index])
+    and has_flaw(
+      axes,
+      changes[index],
+      if index > 0 { cell_named(axes, changes[index - 1]) } else { none },
+      malformed.flaw,
+    )
+}
+
+spec fn has_flaw(axes: [Axis], change: Change, previous: Int?, flaw: Flaw) -> Bool {
+  cell = cell_named(axes, change)
+  match flaw {
+    :unknown_address(error) => is_first_mistake(error, axes, change.address)
+    :not_a_cell => is_known(axes, change.address) and not is_to_a_cell(axes, change)
+    :repeated => is_to_a_cell(axes, change) and previous is some(last) and cell == last
+    :out_of_order => is_to_a_cell(axes, change) and previous is some(last) and cell < last
+    :out_of_range => is_to_a_cell(axes, change)
+      and (if previous is some(last) { last < cell })
+      and not has_values_that_fit(change)
+  }
+}
+
+spec fn is_sound(axes: [Axis], change: Change) -> Bool {
+  is_to_a_cell(axes, change) and has_values_that_fit(change)
+}
+
+spec fn is_to_a_cell(axes: [Axis], change: Change) -> Bool {
+  is_known(axes, change.address)
+    and grid.has_only_positions(axes, subtotal_named(axes, change.address))
+}
+
+spec fn has_values_that_fit(change: Change) -> Bool {
+  -(1 << 63) <= change.before < 1 << 63 and -(1 << 63) <= change.after < 1 << 63
+}
+
+pub spec fn cells_named(axes: [Axis], changes: [Change]) -> [Int] {
+  changes.map(change => cell_named(axes, change))
+}
+
+spec fn cell_named(axes: [Axis], change: Change) -> Int {
+  grid.cell_number(axes, subtotal_named(axes, change.address))
+}
+
+// Each entry's address leads to a subtotal that covers its cell, and has that cell's value.
+pub proof fn addresses_read_their_cells(sums: Sums, changes: [Change]) {
+  require is_well_formed(sums.axes, changes)
+
+  spec cells = cells_named(sums.axes, changes)
+  claim every i, change in changes {
+    locate(sums.axes, change.address) returns subtotal
+      and grid.covers(sums.axes, subtotal, cells[i])
+      and sums.subtotals[subtotal] == sums.cells[cells[i]]
+  } by {
+    subtotal = locate(sums.axes, change.address)
+    name_leads_back(sums.axes, subtotal, change.address)
+    grid.covers_its_own_cell_alone(sums.axes, subtotal)
+    lone_cell_is_its_subtotal(sums, subtotal)
+  }
 }

@@ -137,6 +137,17 @@ pub proof fn sum_of_listed_cells(axes: [Axis], cells: [Int], subtotal: Int, list
   same_members_sorted(listed, covered, (a, b) => a < b)
 }
 
+// A subtotal with no group on any axis has its cell's value.
+pub proof fn lone_cell_is_its_subtotal(sums: Sums, subtotal: Int) {
+  require 0 <= subtotal < sums.subtotals.size, grid.has_only_positions(sums.axes, subtotal)
+
+  spec cell = grid.cell_number(sums.axes, subtotal)
+  claim 0 <= cell < sums.cells.size and sums.subtotals[subtotal] == sums.cells[cell]
+
+  grid.covers_its_own_cell_alone(sums.axes, subtotal)
+  sum_of_listed_cells(sums.axes, sums.cells, subtotal, [cell])
+}
+
 proof fn one_cell_changes(axes: [Axis], cells: [Int], subtotal: Int, cell: Int, value: Int) {
   require 0 <= cell < cells.size
   claim sum_under(axes, cells.with_item_at(cell, value), subtotal)
