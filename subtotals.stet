@@ -16,7 +16,9 @@ import ./src/changes { Outcome, Snapshot }
 import ./src/described { address_of_cell, addresses_under }
 import ./src/grid
 import ./src/limits as limiting { LimitList }
-import ./src/listed as listing { cells_named, is_first_flaw, is_well_formed, listed_cells }
+import ./src/listed as listing {
+  cells_named, is_difference, is_first_flaw, is_reverted, is_well_formed, listed_cells,
+}
 import ./src/spread as spreading { absorb, differ_in_sign, is_justified, is_spread_fairly }
 import ./src/sums { Sums, max_sum, sum_of_listed_cells, sum_under }
 
@@ -255,6 +257,11 @@ pub fn Table.write(edit self, address: [Text], total: i128, spread: Spread) -> C
     }
   }
 
+  // Its cells are a list that `undo` can take.
+  claim if succeeds { is_difference(old @sums, @sums, result.cells) } by {
+    listing.report_is_difference(old @sums, @sums, locate(@sums.axes, address), result)
+  }
+
   subtotal = locate(@sums.axes, address)
 
   proof reach_follows_the_unlocked_cells(self, subtotal)
@@ -298,6 +305,9 @@ pub fn Table.undo(edit self, write: Changes) -> Changes
     }
   }
 
+  // The same two rules hold of the cells by their numbers, which is what proved.stet works from.
+  claim if succeeds { is_reverted(old @sums, @sums, write.cells) }
+
   // A well-formed list is only refused for the first cell that holds another value now, or else for
   // the first that's locked and would change, or else for the first that would pass a limit.
   claim if is_well_formed(@sums.axes, write.cells) {
@@ -336,6 +346,11 @@ pub fn Table.undo(edit self, write: Changes) -> Changes
     every change in result.cells + result.totals {
       (old self).total(change.address) == change.before and @total(change.address) == change.after
     }
+  }
+
+  // Its cells are a list that can be undone in turn.
+  claim if succeeds { is_difference(old @sums, @sums, result.cells) } by {
+    listing.report_is_difference(old @sums, @sums, none, result)
   }
 
   cells = listed_cells(@sums.axes, write.cells)
@@ -638,6 +653,18 @@ proof fn only_unlocked_cells_differ(table: Table, cells: [Int], moved: fn(Int) -
   if cells.size > 0 {
     only_unlocked_cells_differ(table, cells[..cells.size - 1], moved)
   }
+}
+
+// Reverting the difference between two tables gives the first one's cells, and so its totals too.
+internal proof fn reverting_restores(start: Table, changed: Table, end: Table, list: Changes) {
+  require identical(start.sums.axes, changed.sums.axes), identical(start.sums.axes, end.sums.axes)
+  require is_difference(start.sums, changed.sums, list.cells)
+  require is_reverted(changed.sums, end.sums, list.cells)
+  claim identical(start.sums, end.sums)
+
+  prove every cell, value in end.sums.cells { start.sums.cells[cell] == value }
+  prove start.sums.cells == end.sums.cells
+  prove start.sums.subtotals == end.sums.subtotals
 }
 
 // The values that `cells` returns are those of the cells that the caller described, each read by

@@ -73,7 +73,7 @@ pub spec fn Outcome.is_reported_by(self, changes: Changes) -> Bool {
     and @describes(changes.totals, all.filter(n => @changed_total(n)))
 }
 
-spec fn Outcome.changed_cell(self, subtotal: Int) -> Bool {
+pub spec fn Outcome.changed_cell(self, subtotal: Int) -> Bool {
   @before.get(subtotal) != @after.get(subtotal) and grid.has_only_positions(@axes, subtotal)
 }
 

@@ -222,6 +222,13 @@ pub spec fn cell_number(axes: [Axis], subtotal: Int) -> Int {
     + subtotal % axis.member_count()
 }
 
+// The subtotal that's this cell alone.
+pub spec fn own_subtotal(axes: [Axis], cell: Int) -> Int {
+  axis = axes.last() else return 0
+  own_subtotal(axes[..axes.size - 1], cell / axis.position_count()) * axis.member_count()
+    + cell % axis.position_count()
+}
+
 pub spec fn cell_count(axes: [Axis]) -> Int {
   claim 1 <= result <= subtotal_count(axes)
 
@@ -261,5 +268,31 @@ pub proof fn covers_its_own_cell_alone(axes: [Axis], subtotal: Int) {
 
   if axes.last() is some(axis) {
     covers_its_own_cell_alone(axes[..axes.size - 1], subtotal / axis.member_count())
+  }
+}
+
+pub proof fn cell_is_a_subtotal(axes: [Axis], cell: Int) {
+  require 0 <= cell < cell_count(axes)
+
+  spec subtotal = own_subtotal(axes, cell)
+  claim 0 <= subtotal < subtotal_count(axes) and has_only_positions(axes, subtotal)
+  claim cell_number(axes, subtotal) == cell
+
+  if axes.last() is some(axis) {
+    cell_is_a_subtotal(axes[..axes.size - 1], cell / axis.position_count())
+  }
+}
+
+// Cells are in the same order by either of their numbers.
+pub proof fn cells_keep_their_order(axes: [Axis], earlier: Int, later: Int) {
+  require 0 <= earlier < later < subtotal_count(axes)
+  require has_only_positions(axes, earlier), has_only_positions(axes, later)
+  claim cell_number(axes, earlier) < cell_number(axes, later)
+
+  if axes.last() is some(axis) {
+    members = axis.member_count()
+    if earlier / members < later / members {
+      cells_keep_their_order(axes[..axes.size - 1], earlier / members, later / members)
+    }
   }
 }

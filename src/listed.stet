@@ -3,10 +3,10 @@
 must only panic explicitly
 
 import ./address {
-  AddressError, is_first_mistake, is_known, locate, name_leads_back, subtotal_named,
+  AddressError, is_first_mistake, is_known, is_named, locate, name_leads_back, subtotal_named,
 }
 import ./axis { Axis, is_ascending_below }
-import ./changes { Change }
+import ./changes { Change, Changes, Outcome }
 import ./grid
 import ./sums { Sums, lone_cell_is_its_subtotal }
 
@@ -133,6 +133,25 @@ spec fn cell_named(axes: [Axis], change: Change) -> Int {
   grid.cell_number(axes, subtotal_named(axes, change.address))
 }
 
+// Whether a list is well formed, and has just the cells that differ, each with both of its values.
+pub spec fn is_difference(before: Sums, after: Sums, changes: [Change]) -> Bool {
+  cells = cells_named(after.axes, changes)
+  is_well_formed(after.axes, changes)
+    and (every i, cell in cells {
+      before.cells.get(cell) == changes[i].before
+        and after.cells.get(cell) == changes[i].after
+        and changes[i].before != changes[i].after
+    })
+    and every cell, value in after.cells { cells.has(cell) or before.cells.get(cell) == value }
+}
+
+// Whether each listed cell has gone back to its `before`, and no other has moved.
+pub spec fn is_reverted(before: Sums, after: Sums, changes: [Change]) -> Bool {
+  cells = cells_named(after.axes, changes)
+  (every i, cell in cells { after.cells.get(cell) == changes[i].before })
+    and every cell, value in after.cells { cells.has(cell) or before.cells.get(cell) == value }
+}
+
 // Each entry's address leads to a subtotal that covers its cell, and has that cell's value.
 pub proof fn addresses_read_their_cells(sums: Sums, changes: [Change]) {
   require is_well_formed(sums.axes, changes)
@@ -147,5 +166,73 @@ pub proof fn addresses_read_their_cells(sums: Sums, changes: [Change]) {
     name_leads_back(sums.axes, subtotal, change.address)
     grid.covers_its_own_cell_alone(sums.axes, subtotal)
     lone_cell_is_its_subtotal(sums, subtotal)
+  }
+}
+
+pub proof fn report_is_difference(before: Sums, after: Sums, written: Int?, report: Changes) {
+  spec axes = after.axes
+  spec outcome = Outcome { axes, written, before: before.subtotals, after: after.subtotals }
+
+  require identical(before.axes, axes), outcome.is_reported_by(report)
+
+  claim is_difference(before, after, report.cells)
+
+  all = range_list(0, after.subtotals.size)
+  changed = all.filter(n => outcome.changed_cell(n))
+  prove every n in all { all[n] == n }
+  entries_are_their_cells(before, after, changed, report.cells)
+  no_cell_is_left_out(before, after, changed)
+  prove cells_named(axes, report.cells) == changed.map(n => grid.cell_number(axes, n))
+}
+
+// What a report says of subtotals that are single cells, it says of those cells.
+proof fn entries_are_their_cells(before: Sums, after: Sums, changed: [Int], changes: [Change]) {
+  spec axes = after.axes
+
+  require identical(before.axes, axes), changed.size == changes.size
+  require is_ascending_below(changed, after.subtotals.size)
+  require every i, change in changes {
+    grid.has_only_positions(axes, changed[i])
+      and is_named(axes, changed[i], change.address)
+      and before.subtotals[changed[i]] == change.before
+      and after.subtotals[changed[i]] == change.after
+  }
+
+  claim every i, change in changes {
+    is_sound(axes, change)
+      and cell_named(axes, change) == grid.cell_number(axes, changed[i])
+      and before.cells.get(cell_named(axes, change)) == change.before
+      and after.cells.get(cell_named(axes, change)) == change.after
+  } by {
+    name_leads_back(axes, changed[i], change.address)
+    lone_cell_is_its_subtotal(before, changed[i])
+    lone_cell_is_its_subtotal(after, changed[i])
+  }
+
+  claim every j in 0..changed.size {
+    every i in 0..j {
+      grid.cell_number(axes, changed[i]) < grid.cell_number(axes, changed[j])
+    }
+  } by {
+    grid.cells_keep_their_order(axes, changed[i], changed[j])
+  }
+}
+
+proof fn no_cell_is_left_out(before: Sums, after: Sums, changed: [Int]) {
+  spec axes = after.axes
+
+  require identical(before.axes, axes)
+  require every n in 0..after.subtotals.size {
+    if grid.has_only_positions(axes, n) and before.subtotals[n] != after.subtotals[n] {
+      changed.has(n)
+    }
+  }
+
+  claim every cell, value in after.cells {
+    before.cells[cell] == value or changed.map(n => grid.cell_number(axes, n)).has(cell)
+  } by {
+    grid.cell_is_a_subtotal(axes, cell)
+    lone_cell_is_its_subtotal(before, grid.own_subtotal(axes, cell))
+    lone_cell_is_its_subtotal(after, grid.own_subtotal(axes, cell))
   }
 }
