@@ -103,7 +103,6 @@ pub proof fn name_leads_back(axes: [Axis], subtotal: Int, address: [Text]) {
   require is_named(axes, subtotal, address)
   claim is_known(axes, address) and subtotal_named(axes, address) == subtotal
 
-  named_is_known(axes, subtotal, address)
   if axes.last() is some(axis) {
     name_leads_back(
       axes[..axes.size - 1],

@@ -41,7 +41,6 @@ pub fn listed_cells(axes: [Axis], changes: [Change]) -> List<Int> fails Malforme
 
   var cells = List<Int>()
   for index, change in changes {
-    invariant cells.size == index and is_ascending_below(cells, grid.cell_count(axes))
     invariant every i in 0..index {
       is_sound(axes, changes[i]) and cells[i] == cell_named(axes, changes[i])
     }
@@ -206,6 +205,8 @@ proof fn entries_are_their_cells(before: Sums, after: Sums, changed: [Int], chan
   } by {
     name_leads_back(axes, changed[i], change.address)
     lone_cell_is_its_subtotal(before, changed[i])
+
+    // The same goes for the table after the change.
     lone_cell_is_its_subtotal(after, changed[i])
   }
 
@@ -233,6 +234,8 @@ proof fn no_cell_is_left_out(before: Sums, after: Sums, changed: [Int]) {
   } by {
     grid.cell_is_a_subtotal(axes, cell)
     lone_cell_is_its_subtotal(before, grid.own_subtotal(axes, cell))
+
+    // The same goes for the table after the change.
     lone_cell_is_its_subtotal(after, grid.own_subtotal(axes, cell))
   }
 }
