@@ -96,7 +96,7 @@ pub spec fn subtotal_named(axes: [Axis], address: [Text]) -> Int {
   axis = axes.last() else return 0
   name = address.last() else return 0
   outer = subtotal_named(axes[..axes.size - 1], address[..address.size - 1])
-  outer * axis.member_count() + (axis.find(name) else 0)
+  outer * axis.member_count() + axis.number_of(name)
 }
 
 pub proof fn name_leads_back(axes: [Axis], subtotal: Int, address: [Text]) {

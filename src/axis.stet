@@ -267,6 +267,11 @@ internal spec fn Axis.has_name(self, name: Str) -> Bool {
   @entries().any(entry => entry.name == name)
 }
 
+// The number of the member that has a name, if one does.
+internal spec fn Axis.number_of(self, name: Str) -> Int {
+  @members.find_where(member => member.name == name) else 0
+}
+
 // The names of the positions that a name stands for, in order.
 internal spec fn Axis.positions_under(self, name: Str) -> [Text] {
   entry = @entries().first_where(entry => entry.name == name) else return []
