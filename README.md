@@ -2,6 +2,7 @@
 A Stet package for a table of integers whose axes are grouped into hierarchies, such as months
 inside quarters and products inside ranges. You can read a total at any level, or type over it and
 have the difference spread down to its unlocked cells, within any floors and ceilings that you set.
+A write can be undone.
 
 Add it to your project, where DIR is this folder:
 
@@ -27,12 +28,16 @@ fn main() {
   }
 
   Console.print("{plan.total(["Half", "Tea"])} in all")
+
+  _ = plan.undo(changes)
+  Console.print("{plan.total(["Half", "Tea"])} once that's undone")
 }
 ```
 ```text
 Feb Green: 10 to 13
 Mar Green: 10 to 12
 105 in all
+100 once that's undone
 ```
 demo/main.stet is a longer example, which prints a whole table and handles a refused write.
 
@@ -52,6 +57,7 @@ that takes an address fails with an `AddressError` if it names nothing.
 | `cells(address)` | Returns the cells under it in order of position, with the last axis changing fastest. |
 | `fill(address, values)` | Sets those cells, in that order. Fails with `WrongCount`, or else `LockedCell` if one that's locked would change, or else `ValueBeyondLimit` if a value is beyond its cell's limits. |
 | `write(address, total, spread)` | Overwrites a total or a cell, and returns the `cells` and the other `totals` that changed, each with its `address`, `before` and `after`. |
+| `undo(changes)` | Puts back the cells that a write changed, and returns the `cells` and all the `totals` that this changed. See "Undoing a write". |
 | `lock(address)`, `unlock(address)` | Locks or unlocks every cell under it. |
 | `is_locked(address)` | Says whether every cell under it is locked. |
 | `set_floor(address, floor)`, `set_ceiling(address, ceiling)` | Replaces that limit on every cell under it, locked or not. It moves no cell, and fails with `CellBeyondLimit` if one is already beyond it. |
@@ -60,7 +66,7 @@ that takes an address fails with an `AddressError` if it names nothing.
 | `reach(address)` | Returns its `lowest` and `highest` total: the locked cells at their values, plus the others all at their floors, or all at their ceilings. |
 
 `LockedCell`, `ValueBeyondLimit` and `CellBeyondLimit` have the `index` of the first such cell, in
-the order of `cells`.
+the order of `cells`, or for an undo in the list that it was given.
 
 A cell is an `Int`, and may be negative unless you give it a floor. It may equal its limit. Without
 a floor or a ceiling it's limited by that end of an `Int`'s range, which is what `Limits.lowest()`
@@ -92,12 +98,32 @@ Writing the value that a total already has always succeeds. Any other write fail
 | `:out_of_range` | The total is outside the address's `reach`. |
 | `:no_proportions` | Under that exception, the unlocked cells cancel out, as 5 and -5 do, or the result would break a limit. |
 
+## Undoing a write
+Typing the old total doesn't always bring a plan back. Cells of 10, 30 and 60, written to 0 and then
+to 100, become 34, 33 and 33. So keep the `Changes` that a write returned, and pass them to `undo`.
+Each of their `cells` goes back to its `before`, and their `totals` are ignored. The table keeps no
+history, so the write needn't be the latest one. An empty list succeeds and changes nothing.
+
+It returns what it changed, in the same form and order as a write does, and includes the total that
+had been typed over. Undoing that result redoes the write.
+
+An undo fails with the first of these that applies. Each has the `index`, in the list of cells, of
+the first entry at fault.
+
+| Failure | When |
+|-|-|
+| `MalformedChange` | The list isn't well formed. Its `flaw` is `:unknown_address` with the `AddressError`, `:not_a_cell` for a total, `:repeated`, `:out_of_order`, or `:out_of_range` for a value that doesn't fit in an `Int`. |
+| `StaleChange` | A cell no longer holds its `after`, so the undo would wipe out later work. |
+| `LockedCell` | A cell that's locked now would change. |
+| `ValueBeyondLimit` | A cell's `before` is beyond the limits that it has now. |
+
 ## Size and speed
 Every total is stored, so reading one needs no adding up. That takes 16 bytes for each possible
 address and 9 more for each cell, however many are zero. Changing a cell updates each total over it,
 so three axes of three levels mean 27 additions. In test/large_plan.stet, which has 1.2 million
 cells, writing one cell took about 2 µs. Writing the grand total took about 0.6 s, and the program
-peaked at 500 MB with the 1.9 million changes that this returned.
+peaked at 500 MB with the 1.9 million changes that this returned. Undoing either write takes
+about as long as making it. Holding both the large write's changes and its undo's took 900 MB.
 
 Limits take no memory until you set one. Floors then take about 16 bytes for each cell, and so do
 ceilings, until you clear them from the whole table in one call. With a different ceiling on each of
@@ -143,7 +169,13 @@ These hold for every input:
 - A write to a known address is only refused as the table of refusals says, and the reason that it
   gives is the first that applies.
 - A write returns exactly the cells and the other totals that changed, once each. `total` reads each
-  one's `before` at its address before the write, and its `after` afterward.
+  one's `before` at its address before the write, and its `after` afterward. The same goes for an
+  undo, which leaves out no total.
+- Undoing a write that was just made succeeds, and puts every cell and total back exactly. So does
+  undoing an undo that was just made. Those two are in proved.stet.
+- An undo takes each listed cell from its `after` to its `before`, and moves no other cell.
+- An undo is refused just when its table of failures says, with the first failure that applies and
+  the index of the first entry at fault. A malformed entry has the flaw that's given.
 - A call that fails changes nothing.
 - No call panics or runs forever.
 
@@ -158,10 +190,11 @@ file that calls a table. It can say `must only panic explicitly`.
 ## What's only tested
 - That the lists of changes are in the order that NOTES.md gives.
 - The wording of each failure.
-- That a plan of 1.2 million cells works, with limits and without. test/large_plan.stet prints its
-  times, and sets no limit on them. Its memory was measured by hand.
+- That a plan of 1.2 million cells works, with limits and without, and that its writes can be
+  undone. test/large_plan.stet prints its times, and sets no limit on them. Its memory was measured
+  by hand.
 - That a table without limits stores nothing for them.
 
 tests/model.tests also compares a table with a plain list of cells, on generated hierarchies and
 calls, with values and limits up to both ends of an `Int`'s range. It stops cells a round at a time,
-as "How a write is spread" describes.
+as "How a write is spread" describes. It undoes earlier writes too, and lists that it has damaged.
