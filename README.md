@@ -144,13 +144,13 @@ These hold for every input:
 - A group holds the positions that you described, in that order, at any depth, and an axis has just
   those members. An axis is only refused if it has no positions or uses a name twice, and a table
   only if it's above the size limit.
-- Every call accepts an address that has one of each axis's names. Any other address gets an
-  `AddressError`, which gives its wrong length or its first unknown name.
+- An address is found if it has one name from each axis, in the table's order. Any other address
+  gets an `AddressError`, which gives its wrong length or its first unknown name.
 - `cells` returns the cells that you described as being under an address, in order of position.
 - Every total is the exact sum of those cells.
-- `fill` sets those cells and no others. Given a known address, it's refused just when the number of
-  values is wrong, or else one would change a locked cell, or else one is beyond its cell's limits.
-  The last two give the index of the first.
+- `fill` sets those cells and no others. At a known address, it's refused just when the number of
+  values is wrong, a locked cell would change, or a value is beyond its cell's limits, checked in
+  that order. For a lock or a limit, it gives the index of the first value at fault.
 - `lock` and `unlock` affect just the cells under their address, and nothing else changes which
   cells are locked. `is_locked` is true just when they're all locked. A locked cell never changes.
 - No cell is ever below its floor or above its ceiling.
@@ -161,23 +161,28 @@ These hold for every input:
   outside it can be written. Every total within it can be written evenly, and in proportion too
   unless the unlocked cells differ in sign.
 - A written total reads back exactly, and only the unlocked cells under it have moved.
-- A cell stops at its limit just when its exact share, at the rate that the others get, would pass
-  it. Each of the others is less than a unit from its exact share of the rest. Leftover units go to
-  the largest remainders, with ties settled by position.
+- A write is shared evenly or in proportion, as "How a write is spread" describes. Each cell that
+  doesn't stop at a limit is less than a unit from its exact share of what's left. Leftover units go
+  to the largest remainders, or in a tie to the earlier position.
+- A cell stops at its limit just when its exact share would take it past. The exception is a write
+  in proportion over unlocked cells that differ in sign, which stops no cell, and is refused if a
+  rounded share would break a limit.
 - In proportion, cells at zero get nothing unless all the others stop, and then share the rest
-  evenly. Where the unlocked cells differ in sign, none is stopped.
+  evenly.
 - A write to a known address is only refused as the table of refusals says, and the reason that it
   gives is the first that applies.
-- A write returns exactly the cells and the other totals that changed, once each. `total` reads each
-  one's `before` at its address before the write, and its `after` afterward. The same goes for an
-  undo, which leaves out no total.
+- A write or an undo returns exactly the cells and totals that changed, once each, with the right
+  address, `before` and `after`. A write leaves out the total that was written.
 - Undoing a write that was just made succeeds, and puts every cell and total back exactly. So does
   undoing an undo that was just made. Those two are in proved.stet.
 - An undo takes each listed cell from its `after` to its `before`, and moves no other cell.
-- An undo is refused just when its table of failures says, with the first failure that applies and
-  the index of the first entry at fault. A malformed entry has the flaw that's given.
+- An undo is refused just when its table of failures says. It gives the first failure that applies,
+  the index of the first entry at fault and, for a malformed one, the right `flaw`.
 - A call that fails changes nothing.
 - No call panics or runs forever.
+
+An undo protects later work only by checking that each listed cell still holds its `after`. It can't
+tell that a cell was changed and then changed back, or that the list came from another table.
 
 The proofs don't cover running out of memory, which a table can do far below the size limit, or a
 caller that has already used up the stack. They take as given the claims of Stet's own library,
