@@ -1,12 +1,7 @@
 # Notes
 
 ## Open questions about the spec
-- **Should an undo get past a lock or a limit that was set after the write?** The ticket says that
-  each listed cell goes back, and mentions neither. Rules 3 and 4 outrank it, so the whole undo is
-  refused if it would change a locked cell, or put one beyond its limits. It succeeds once that lock
-  or limit is taken off.
-
-The owner has decided these:
+None is open. The owner has decided these:
 - **Cells may be negative, unless they're given a floor.** Without one, writing 70 evenly over 100,
   0 and 0 gives 90, -10 and -10.
 - **A cell with no room passes its share on.** Adding 1 evenly to the largest `Int` and 0 gives the
@@ -23,6 +18,12 @@ The owner has decided these:
   cell, which takes seconds for a million cells on six axes.
 - **The only size limit is 2^48 cells and totals.** A table far below it can run out of memory and
   end the program, which README.md warns of.
+- **An undo doesn't get past a lock or a limit that was set after the write.** It's refused whole if
+  it would change a cell that's locked now, or put one beyond its present limits.
+- **An undo goes by values alone.** Keeping each list with its own table, and using it once, is the
+  caller's job. An undo may move a total that was typed later, and reports it when it does.
+- **In proportion, cells that differ in sign are never stopped at a limit,** however small the
+  negative one is.
 
 ## Rules that must always hold
 1. Every subtotal is the exact sum of its cells.
@@ -77,8 +78,7 @@ The owner has decided these:
 - Each entry's form is checked for its address, then for being a cell, then for coming after the
   entry before it, and then for both of its values fitting in 64 bits. So in a, b, a the second a is
   out of order, and in a, a it's repeated. A group of one position is a total, and not a cell.
-- An undo goes by values alone, since the table keeps no history. It accepts a cell that was changed
-  and then changed back, and a list that was made by hand or by another table. An entry whose
-  `before` is its `after` moves nothing, so a lock doesn't refuse it, and it isn't reported.
+- An undo accepts a list that was made by hand. An entry whose `before` is its `after` moves
+  nothing, so a lock doesn't refuse it, and it isn't reported.
 - Changed cells are listed in order of position. Changed totals are in the same order, with each
   axis's groups after all of its positions, and each group after the groups inside it.

@@ -107,6 +107,9 @@ history, so the write needn't be the latest one. An empty list succeeds and chan
 It returns what it changed, in the same form and order as a write does, and includes the total that
 had been typed over. Undoing that result redoes the write.
 
+An undo goes by values alone, so it's your job to keep each list with its own table, and to use it
+once. It may move a total that was typed later, and reports it when it does.
+
 An undo fails with the first of these that applies. Each has the `index`, in the list of cells, of
 the first entry at fault.
 

@@ -126,6 +126,15 @@ test "cells that differ in sign aren't stopped in proportion" {
   expect written(edit table, 40, :evenly) == [50, -10]
 }
 
+test "even the smallest negative cell keeps the others from stopping in proportion" {
+  var table = row([1000, 1000, -1])
+  table.set_floor(["a"], 900)
+  expect table.write(all, 1500, :in_proportion) fails :no_proportions
+
+  table.fill(all, [1000, 1000, 1])
+  expect written(edit table, 1500, :in_proportion) == [900, 599, 1]
+}
+
 test "a locked cell with the other sign doesn't keep cells from stopping" {
   var table = row([30, -10, 10])
   table.lock(["b"])

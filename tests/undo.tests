@@ -141,6 +141,32 @@ test "an undo can take a cell back to a limit that was set since, but not beyond
   expect table.cells(all) == [10, 20, 30]
 }
 
+test "an undo that a lock and then a floor held up succeeds once both are gone" {
+  var table = row([10, 20, 30])
+  write = table.write(all, 66, :evenly)
+  table.lock(["c"])
+  expect table.undo(write) fails LockedCell { index: 2 }
+  expect table.cells(all) == [12, 22, 32]
+
+  table.unlock(["c"])
+  table.set_floor(["b"], 21)
+  expect table.undo(write) fails ValueBeyondLimit { index: 1 }
+  expect table.cells(all) == [12, 22, 32]
+
+  table.clear_floor(["b"])
+  _ = table.undo(write)
+  expect table.cells(all) == [10, 20, 30]
+}
+
+test "an undo may move a total that was typed later, and reports it" {
+  var table = row([10, 20, 30])
+  first = table.write(all, 61, :evenly)
+  table.lock(["a"])
+  _ = table.write(all, 100, :evenly)
+  table.unlock(["a"])
+  expect table.undo(first).totals == [change("all", 100, 99)]
+}
+
 test "an undo checks the list's form, then for later work, then the locks and then the limits" {
   var table = row([1, 2, 3])
   table.set_floor(["a"], 1)
