@@ -3,21 +3,33 @@
 // A peak never falls, so test/memory.sh runs this once for each plan, with that plan's number.
 // Without one, it prints how many there are.
 
-import subtotals { Axis, Changes, Member, Table }
+import random { Rng }
+import subtotals { Axis, Changes, Member, Spread, Table }
 import unix { Process }
 
 // What any program may take.
 const allowance = 5_000_000
 
-// `counts` has the number of members at each level, so [4, 3] is 4 groups of 3 positions.
-data Shape { counts: List<Size> }
+// `counts` has the number of members at each level, so [4, 3] is 4 groups of 3 positions, and
+// [4, 3, 0] is 4 groups of 3 empty groups. A ragged axis has one more position after each level's
+// groups.
+data Shape { counts: List<Size>, is_ragged: Bool = false }
 
 Shape is Shown {
-  fn text(self) -> Text { @counts.map(count => "{count}").join("x") }
+  fn text(self) -> Text {
+    "{if @is_ragged { "ragged " } else { "" }}{@counts.map(count => "{count}").join("x")}"
+  }
 }
 
-// A call to the first table's grand total.
-type Call = write_evenly(Int)
+// Each is made on the first table's grand total, apart from `set_limits`, which is on every table.
+type Call =
+  | write_evenly(Int)
+  | add_one(Spread)
+  | fill(lowest: Int)
+  | undo_the_latest
+  | set_limits
+  | read_everything
+  | drop_the_lists
 
 data Plan {
   axes: List<Shape>,
@@ -25,6 +37,8 @@ data Plan {
   length: Size = 8,
   tables: Size = 1,
   calls: List<Call> = [],
+  // How many times the calls are made.
+  rounds: Size = 1,
   // Whether the program keeps a list of its names, and every Member that it made along the way.
   keeps_description: Bool = false,
 }
@@ -58,19 +72,91 @@ fn cases() -> List<Case> {
   ]
 }
 
+const drawn_plans = 300
+
+// Draws a plan that's small enough to be quick. Most are large enough to show above the allowance.
+fn draw_plan(seed: Int) -> Plan {
+  var rng = random.new(seed)
+
+  // allow(may-not-terminate): the seeds are fixed, and each soon gives a plan of the right size.
+  loop {
+    axis_count = pick(edit rng, [0, 1, 1, 1, 1, 2, 2, 3, 5, 9, 13])
+    tables = pick(edit rng, [0, 1, 1, 1, 1, 1, 1, 5, 129, 4097, 65_537])
+    calls = List.filled_by(if tables == 0 { 0 } else { rng.below(5) }, _ => pick<Call>(edit rng, [
+      :write_evenly(1 << 40),
+      :add_one(:evenly),
+      :add_one(:in_proportion),
+      :fill(0),
+      :fill(-100),
+      :undo_the_latest,
+      :set_limits,
+      :read_everything,
+      :drop_the_lists,
+    ]))
+
+    plan = Plan {
+      axes: List.filled_by(axis_count, _ => draw_shape(edit rng, axis_count)),
+      // These are just past the sizes that an allocator rounds up to.
+      length: pick(edit rng, [4, 4, 4, 17, 33, 129, 1361]),
+      tables,
+      calls,
+      rounds: pick(edit rng, [1, 1, 1, 3, 4097]),
+      keeps_description: rng.below(2) == 0,
+    }
+
+    if 2e7 <= plan.bulk() <= 1e8 { return plan }
+  }
+}
+
+// The more axes a plan has, the shorter each is. A list has the most spare room when it's just past
+// a power of two, so the counts are too.
+fn draw_shape(edit rng: Rng, axis_count: Size) -> Shape {
+  if axis_count > 5 { return Shape { counts: [pick(edit rng, [1, 1, 1, 2])] } }
+
+  depth = pick(edit rng, [0, 0, 1, 1, 2, 3, 7, 31])
+  var counts = List<Size>()
+  for _ in 0..=depth {
+    counts.push(if depth > 3 { 1 } else { pick(edit rng, [1, 2, 5]) })
+  }
+
+  counts[rng.below(counts.size)] = (1 << rng.below(19 / axis_count)) + rng.below(2)
+  is_ragged = rng.below(3) == 0
+  if is_ragged and rng.below(2) == 0 { counts.push(0) }
+  Shape { counts, is_ragged }
+}
+
+fn pick<T: Copy>(edit rng: Rng, choices: [T]) -> T { choices[rng.below(choices.size)] }
+
+// A rough measure of a plan's bytes and its time, which doesn't rely on README.md's.
+fn Plan.bulk(self) -> F64 {
+  name = F64(100 + @length)
+  names = F64(@axes.sum(shape => shape.names() * (shape.counts.size + @tables)))
+  addresses = F64(@addresses())
+  calls = F64(@calls.size * @rounds) * F64(if @calls.has(:set_limits) { @tables } else { 1 })
+  names * name
+    + F64(@tables) * (200.0 + addresses * 25.0)
+    + calls * addresses * F64(@axes.size + 1) * name
+}
+
 // The bytes that README.md says a plan takes.
 fn readme_sum(plan: Plan) -> Int {
   var cells = 1
-  for shape in plan.axes {
-    for count in shape.counts { cells *= count }
-  }
-
-  plan.tables * (16 * plan.addresses() + 9 * cells)
+  for shape in plan.axes { cells *= shape.positions() }
+  per_cell = if plan.calls.has(:set_limits) { 9 + 32 } else { 9 }
+  plan.tables * (16 * plan.addresses() + per_cell * cells)
 }
+
+fn Shape.positions(self) -> Int {
+  var positions = 1
+  for at, count in reverse @counts { positions = count * positions + @extra_positions(at) }
+  positions
+}
+
+fn Shape.extra_positions(self, level: Int) -> Int { Int(@is_ragged and level < @counts.size - 1) }
 
 fn Shape.names(self) -> Int {
   var names = 1
-  for count in reverse @counts { names = count * names + 1 }
+  for level, count in reverse @counts { names = count * names + @extra_positions(level) + 1 }
   names
 }
 
@@ -100,32 +186,78 @@ fn Describer.name(edit self) -> Text {
 
 fn Describer.axis(edit self, shape: Shape) -> Axis {
   name = @name()
-  members = @members(shape.counts)
+  members = @members(shape, 0)
   axis = Axis.new(name, members)
   if @keeps_all { @levels.push(members) }
   axis
 }
 
-// allow(may-not-terminate): each call has one level fewer, and no shape has many.
-fn Describer.members(edit self, counts: [Size]) -> List<Member> {
+// allow(may-not-terminate): each call is a level further down, and no shape has many.
+fn Describer.members(edit self, shape: Shape, level: Int) -> List<Member> {
   var members = List<Member>()
-  for _ in 0..counts[0] {
+  for _ in 0..shape.counts[level] {
     name = @name()
-    if counts.size == 1 {
+    if level == shape.counts.size - 1 {
       members.push(Member.position(name))
     } else {
-      inner = @members(counts[1..])
+      inner = @members(shape, level + 1)
       members.push(Member.group(name, inner))
       if @keeps_all { @levels.push(inner) }
     }
   }
 
+  for _ in 0..shape.extra_positions(level) { members.push(Member.position(@name())) }
   members
 }
 
-data Usage { peak: Int, cells: Size, totals: Size }
+// The lists of changes that a program holds, and the most that it has held at once.
+type History { lists: List<Changes> = [], held: Counts = Counts {}, most: Counts = Counts {} }
+data Counts { lists: Size = 0, cells: Size = 0, totals: Size = 0 }
 
-// Builds a plan, makes its calls and holds on to all that they return.
+fn History.keep(edit self, take changes: Changes) {
+  @held.lists += 1
+  @held.cells += changes.cells.size
+  @held.totals += changes.totals.size
+  @lists.push(changes)
+  if @held.cells + @held.totals >= @most.cells + @most.totals { @most = @held }
+}
+
+fn make_call(call: Call, axes: [Axis], plan: Plan, edit tables: [Table], edit history: History) {
+  everything = axes.map(axis => axis.name)
+  match call {
+    :write_evenly(total) => history.keep(tables[0].write(everything, total, :evenly))
+    :add_one(spread) =>
+      history.keep(tables[0].write(everything, tables[0].total(everything) + 1, spread))
+    :fill(lowest) => {
+      count = tables[0].cells(everything).size
+      tables[0].fill(everything, List.filled_by(count, at => lowest + (at * 7919 + 999) % 1000))
+    }
+    :undo_the_latest => if history.lists.last() is some(latest) {
+      changes = tables[0].undo(latest) catch subtotals.StaleChange(_) { return }
+      history.keep(changes)
+    }
+    // Going name by name along an axis makes the lists of limits grow by steps.
+    :set_limits => for edit table in tables {
+      var address = copy everything
+      for number in 1..(plan.axes.first()?.names() else 2) {
+        if not address.is_empty() { address[0] = name_of(number, plan.length) }
+        table.set_floor(address, -(1 << 50))
+        table.set_ceiling(address, 1 << 50)
+      }
+    }
+    :read_everything => {
+      (cells, limits) = (tables[0].cells(everything), tables[0].limits(everything))
+      if cells.size != limits.size or cells.sum() > tables[0].reach(everything).highest {
+        panic("the cells don't match their limits")
+      }
+    }
+    :drop_the_lists => history = History { most: history.most }
+  }
+}
+
+data Usage { peak: Int, held: Counts }
+
+// Builds a plan, makes its calls and holds on to what they return.
 fn carry_out(plan: Plan) -> Usage {
   var describers = List.filled(plan.axes.size, Describer {
     length: plan.length,
@@ -134,49 +266,51 @@ fn carry_out(plan: Plan) -> Usage {
 
   axes = List.filled_by(plan.axes.size, at => describers[at].axis(plan.axes[at]))
   var tables = List.filled_by(plan.tables, _ => Table.new(axes))
-  everything = axes.map(axis => axis.name)
-  var lists = List<Changes>()
-  for call in plan.calls {
-    edit table = tables[0]
-    match call {
-      :write_evenly(total) => lists.push(table.write(everything, total, :evenly))
-    }
+  var history = History {}
+  for _ in 0..plan.rounds {
+    for call in plan.calls { make_call(call, axes, plan, edit tables, edit history) }
   }
 
   :ok(_, _, peak) = Process.resource_usage() else panic("the peak can't be read")
 
   // Reading these now keeps the compiler from freeing them any earlier.
   if describers.sum(each => each.named) != plan.axes.sum(shape => shape.names())
-      or not tables.all(table => table.total(axes.map(axis => axis.name)) >= 0) {
-    panic("the plan wasn't built as it was described")
+      or tables.any(table => table.is_locked(axes.map(axis => axis.name)))
+      or history.lists.sum(list => list.cells.size) != history.held.cells {
+    panic("the plan wasn't carried out as it was described")
   }
 
-  Usage {
-    peak,
-    cells: lists.sum(list => list.cells.size),
-    totals: lists.sum(list => list.totals.size),
-  }
+  Usage { peak, held: history.most }
 }
 
-fn check(case: Case) {
-  usage = carry_out(case.plan)
-  sum = readme_sum(case.plan)
-  Console.print("{usage.peak / 1_000_000} MB, of a sum of {sum / 1_000_000} MB: {case.plan}")
+fn check_plan(plan: Plan) -> Usage {
+  usage = carry_out(plan)
+  sum = readme_sum(plan)
+  Console.print("{usage.peak / 1_000_000} MB, of a sum of {sum / 1_000_000} MB: {plan}")
   if usage.peak - allowance > sum { panic("the plan took more than README.md says") }
-  if usage.peak - allowance < sum / 3 { panic("README.md says over three times what it took") }
-  if (usage.cells, usage.totals) != (case.cells, case.totals) {
-    panic("it returned {usage.cells} cells and {usage.totals} totals")
+  usage
+}
+
+fn check_case(case: Case) {
+  Usage { peak, held } = check_plan(case.plan)
+  if peak - allowance < readme_sum(case.plan) / 3 {
+    panic("README.md says over three times what it took")
+  }
+
+  if (held.cells, held.totals) != (case.cells, case.totals) {
+    panic("it returned {held.cells} cells and {held.totals} totals")
   }
 }
 
 fn main() {
-  known = cases()
-  kept = known.map(case => Case { ..case, plan: Plan { ..case.plan, keeps_description: true } })
-  all = known + kept
-  [number] = Env.args() else {
-    Console.print("{all.size}")
+  lean = cases()
+  kept = lean.map(case => Case { ..case, plan: Plan { ..case.plan, keeps_description: true } })
+  known = lean + kept
+  [argument] = Env.args() else {
+    Console.print("{known.size + drawn_plans}")
     return
   }
 
-  check(all[number.to_int() else panic("give a plan's number")])
+  number = argument.to_int() else panic("give a plan's number")
+  if known.get(number) is some(case) { check_case(case) } else { _ = check_plan(draw_plan(number)) }
 }
