@@ -48,8 +48,11 @@ None is open. The owner has decided these:
 13. An undo is refused if a listed cell no longer holds the value that the write gave it. A refused
     undo changes nothing.
 14. No call panics, whatever I pass it, unless memory or the caller's stack runs out.
+15. README.md's sum never tells me that a plan takes less memory than it does, apart from 5 MB that
+    any program may take.
 
 ## Other rules
+- For each plan of over 100 MB that README.md lists, the real peak is at least a third of its sum.
 - Locking a group locks its cells, and doesn't hold its total while they move. Unlocking any address
   frees its cells, however they were locked.
 - A limit on a group is a limit on each of its cells, and not on its total. It's refused if a cell

@@ -120,27 +120,91 @@ the first entry at fault.
 | `LockedCell` | A cell that's locked now would change. |
 | `ValueBeyondLimit` | A cell's `before` is beyond the limits that it has now. |
 
-## Size and speed
-Every total is stored, so reading one needs no adding up. That takes 16 bytes for each possible
-address and 9 more for each cell, however many are zero. Changing a cell updates each total over it,
-so three axes of three levels mean 27 additions. In test/large_plan.stet, which has 1.2 million
-cells, writing one cell took about 2 µs. Writing the grand total took about 0.6 s, and the program
-peaked at 500 MB with the 1.9 million changes that this returned. Undoing either write takes
-about as long as making it. Holding both the large write's changes and its undo's took 900 MB.
+## Memory
+Running out of memory ends the program, and `TooLarge` doesn't protect you from that. Four axes of
+1,000 positions are within its limit. So work out this sum before you build a plan, above all if
+your users choose the sizes. Or else do the work inside `tasks.isolated`, with a memory limit.
 
-Limits take no memory until you set one. Floors then take about 16 bytes for each cell, and so do
-ceilings, until you clear them from the whole table in one call. With a different ceiling on each of
-those 1.2 million cells, a write that stopped most of them also took about 0.6 s. `reach` isn't
-stored, so it visits every cell under its address.
+Start with five numbers:
+- **axes** is the number of axes.
+- **names** is the number of names on each axis, *added* together. An axis has one for each
+  position, one for each group and one for itself, so 12 months in 4 quarters have 17.
+- **addresses** is those same numbers, *multiplied* together. **An axis of one position doubles the
+  addresses,** though it adds no cells, since it has two names: the position's and its own.
+- **length** is the number of bytes in the longest name.
+- **depth** is the most groups that any position or group is inside, not counting the axis itself.
+  That's 0 without groups, 1 for months in quarters, and 2 if the quarters are in years.
+
+Then add up the rows that apply:
+
+| What | Bytes |
+|-|-|
+| Describing the axes | names × (depth + 4) × (100 + 2 × length) |
+| Each table | 1,000 × (axes + 1) + names × (200 + 4 × length + 12 × depth) + addresses × 30 |
+| Each table's limits | addresses × 70 |
+| Working space | addresses × (200 + 30 × depth) |
+| Each list of changes | 500 + changes × (200 + axes × (60 + 2 × length)) |
+
+- **Describing the axes** counts once, however many tables you make from them. It has room for you
+  to keep one list of the names, and every `Member` that you made along the way.
+- **Each table** that you hold counts in full, and so does each copy of one, since it has its own
+  copy of the axes. Its **limits** only count if you give it any floor or ceiling.
+- **Working space** is left out if you only make tables and call `total`. Any other call needs it,
+  even a write that changes one cell. Count it once, or once for each call that runs at the same
+  time. It has room for the values that one `fill` is given, or that `cells` or `limits` returns.
+- **Each list of changes** is what one write or undo returns. Count all that you hold at once,
+  including the one being returned, even if you ignore it. So an undo needs two, with the one that
+  it's given. **changes** is a list's cells plus its totals. That's never more than **addresses**,
+  so use that for a write to the grand total. For a write to one cell, it's at most (depth + 2) to
+  the power of axes.
+
+Your program's peak is no more than that sum, plus 5 MB that any program may take, plus any other
+data of its own. For plans on different axes, add up their sums.
+
+**This holds for an optimized native build,** which is what `stet build` and `stet release` make,
+and was measured on x86-64 Linux. It doesn't cover JavaScript, Wasm, or a development build such as
+`stet run` makes, which can take more.
+
+### A worked example
+Take 24 months in 8 groups, by 1,000 products in 40 groups, by 50 stores in 5 groups, with names of
+at most 8 bytes. Make one table without limits, and write its grand total. The axes have 33, 1,041
+and 56 names, so axes is 3, names is 1,130, addresses is 1,923,768, length is 8 and depth is 1.
+
+| What | Worked out | Bytes |
+|-|-|-:|
+| Describing the axes | 1,130 × (1 + 4) × (100 + 2 × 8) | 655,400 |
+| One table | 1,000 × (3 + 1) + 1,130 × (200 + 4 × 8 + 12 × 1) + 1,923,768 × 30 | 57,992,760 |
+| Working space | 1,923,768 × (200 + 30 × 1) | 442,466,640 |
+| One list of changes | 500 + 1,923,768 × (200 + 3 × (60 + 2 × 8)) | 823,373,204 |
+| The sum | | 1,324,488,004 |
+
+The sum allows for the worst case, so a plan usually takes less. These have names of 8 bytes unless
+they say otherwise, and a MB is a million bytes.
+
+| Plan | Sum | Real peak |
+|-|-:|-:|
+| The worked example | 1,324 MB | 520 MB |
+| The same, with names of 38 bytes | 1,671 MB | 710 MB |
+| One table of 1.2 million positions in 1,200 groups, with no other calls | 1,026 MB | 440 MB |
+| The same, with names of 38 bytes | 1,530 MB | 600 MB |
+| Five tables from that one axis, with names of 8 bytes | 2,342 MB | 1,350 MB |
+| 12 months in 4 groups by 1,000 products in 40 groups, writing the grand total | 12 MB | 5 MB |
+| The same, with four more axes of one position | 260 MB | 120 MB |
+| The same, with eight | 5,528 MB | 3,080 MB |
+
+## Speed
+Every total is stored, so reading one needs no adding up. Changing a cell updates each total over
+it, so three axes of three levels mean 27 additions. In test/large_plan.stet, which has 1.2 million
+cells, writing one cell took about 2 µs. Writing the grand total took about 0.6 s, and returned 1.9
+million changes. Undoing either write takes about as long as making it.
+
+Limits take no memory until you set one, and give it back when you clear them from the whole table
+in one call. With a different ceiling on each of those 1.2 million cells, a write that stopped most
+of them also took about 0.6 s. `reach` isn't stored, so it visits every cell under its address.
 
 The levels of the axes multiply, so more axes cost far more. With a million cells on six axes of two
 to six levels, each cell is under 2,880 totals. Filling them all took 8 s, and writing the grand
 total took 12 s and returned 15 million changes.
-
-`TooLarge` doesn't protect you from a table that's too big for the machine. Four axes of 1,000
-positions are within its limit, and `Table.new` then runs out of memory, which ends the program. If
-your users choose the sizes, check them first, or call it inside `tasks.isolated` with a memory
-limit.
 
 ## What's proved
 These hold for every input:
@@ -199,8 +263,9 @@ file that calls a table. It can say `must only panic explicitly`.
 - That the lists of changes are in the order that NOTES.md gives.
 - The wording of each failure.
 - That a plan of 1.2 million cells works, with limits and without, and that its writes can be
-  undone. test/large_plan.stet prints its times, and sets no limit on them. Its memory was measured
-  by hand.
+  undone. test/large_plan.stet prints its times, and sets no limit on them.
+- The sum under "Memory". test/memory.sh reads it from this page, and compares it with the real peak
+  of large plans like those above, and of 300 that it draws with all kinds of shapes and calls.
 - That a table without limits stores nothing for them.
 
 tests/model.tests also compares a table with a plain list of cells, on generated hierarchies and

@@ -6,6 +6,7 @@
 import random { Rng }
 import subtotals { Axis, Changes, Member, Spread, Table }
 import unix { Process }
+import ./readme
 
 // What any program may take.
 const allowance = 5_000_000
@@ -69,6 +70,8 @@ fn cases() -> List<Case> {
     Case { plan: eight_lone, cells: 12_000, totals: 4_518_431 },
     Case { plan: wide, cells: 1_200_000, totals: 723_767 },
     Case { plan: Plan { ..wide, length: 38 }, cells: 1_200_000, totals: 723_767 },
+    // For its size, an axis of about this many names takes the most in each table.
+    Case { plan: Plan { axes: [Shape { counts: [1, 33] }], length: 1, tables: 30_000 } },
   ]
 }
 
@@ -138,18 +141,23 @@ fn Plan.bulk(self) -> F64 {
     + calls * addresses * F64(@axes.size + 1) * name
 }
 
-// The bytes that README.md says a plan takes.
-fn readme_sum(plan: Plan) -> Int {
-  var cells = 1
-  for shape in plan.axes { cells *= shape.positions() }
-  per_cell = if plan.calls.has(:set_limits) { 9 + 32 } else { 9 }
-  plan.tables * (16 * plan.addresses() + per_cell * cells)
-}
+// The bytes that README.md says a plan takes, if it holds these lists of changes at once.
+fn readme_sum(plan: Plan, held: Counts) -> Int {
+  sizes = readme.Sizes {
+    axes: plan.axes.size,
+    names: plan.axes.sum(shape => shape.names()),
+    addresses: plan.addresses(),
+    length: plan.length,
+    depth: plan.axes.map(shape => shape.counts.size - 1).max() else 0,
+  }
 
-fn Shape.positions(self) -> Int {
-  var positions = 1
-  for at, count in reverse @counts { positions = count * positions + @extra_positions(at) }
-  positions
+  sizes.sum(readme.Uses {
+    tables: plan.tables,
+    has_limits: plan.calls.has(:set_limits),
+    makes_calls: not plan.calls.is_empty(),
+    lists: held.lists,
+    changes: held.cells + held.totals,
+  })
 }
 
 fn Shape.extra_positions(self, level: Int) -> Int { Int(@is_ragged and level < @counts.size - 1) }
@@ -285,7 +293,7 @@ fn carry_out(plan: Plan) -> Usage {
 
 fn check_plan(plan: Plan) -> Usage {
   usage = carry_out(plan)
-  sum = readme_sum(plan)
+  sum = readme_sum(plan, usage.held)
   Console.print("{usage.peak / 1_000_000} MB, of a sum of {sum / 1_000_000} MB: {plan}")
   if usage.peak - allowance > sum { panic("the plan took more than README.md says") }
   usage
@@ -293,7 +301,7 @@ fn check_plan(plan: Plan) -> Usage {
 
 fn check_case(case: Case) {
   Usage { peak, held } = check_plan(case.plan)
-  if peak - allowance < readme_sum(case.plan) / 3 {
+  if peak - allowance < readme_sum(case.plan, held) / 3 {
     panic("README.md says over three times what it took")
   }
 
