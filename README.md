@@ -77,7 +77,8 @@ and `highest()` then return. A total is an `i128`, so it can't overflow.
 all by the same factor, or spreads evenly if they're all zero. Each cell's share is rounded down,
 and the leftover units go to the largest remainders, or in a tie to the earlier position. Where
 cells differ in sign a share can be negative, and -0.5 is then -1 with a remainder of 0.5. Lowering
-a total works out the shares for raising it by as much, and takes those away.
+a total works out the shares for raising it by as much, and takes those away. Rounding adds up
+over many small writes, so see "Spinners and sliders" if you make them.
 
 A cell whose exact share would take it past its limit stops at that limit. What's left is shared
 afresh among the other unlocked cells, by their values before the write, until none would pass, and
@@ -119,6 +120,38 @@ the first entry at fault.
 | `StaleChange` | A cell no longer holds its `after`, so the undo would wipe out later work. |
 | `LockedCell` | A cell that's locked now would change. |
 | `ValueBeyondLimit` | A cell's `before` is beyond the limits that it has now. |
+
+## Spinners and sliders
+**Many small writes skew a plan.** Each write is rounded by itself, so the leftover units keep going
+to the same cells. Over 10, 30 and 60, raising the total by 1 thirty times gives 10, 30 and 90 in
+proportion, and 40, 30 and 60 evenly. Writing 130 once gives 13, 39 and 78, or 20, 40 and 70.
+
+To end up where one write would, undo each step before you write the next:
+
+```stet
+import planning/subtotals { Axis, Changes, Member, Refusal, Table }
+
+fn main() {
+  teas = Axis.new("Tea", ["Green", "Black", "White"].map(name => Member.position(name)))
+  var plan = Table.new([teas])
+  plan.fill(["Tea"], [10, 30, 60])
+
+  var step = Changes {}
+  for total in 101..=130 {
+    undone = plan.undo(step)
+
+    // If this step is refused, go back to the one before it.
+    step = plan.write(["Tea"], total, :in_proportion) catch Refusal(_) { plan.undo(undone) }
+  }
+
+  Console.print("{plan.cells(["Tea"])}")
+}
+```
+```text
+[13, 39, 78]
+```
+Start again from `Changes {}` when the user lets go, or edits anything else. A step's changes are
+measured from where the steps began, so to keep a screen up to date, show `undone` and then `step`.
 
 ## Memory
 Running out of memory ends the program, and `TooLarge` doesn't protect you from that. Four axes of
@@ -266,6 +299,7 @@ file that calls a table. It can say `must only panic explicitly`.
   undone. test/large_plan.stet prints its times, and sets no limit on them.
 - The sum under "Memory". test/memory.sh reads it from this page, and compares it with the real peak
   of large plans like those above, and of 300 that it draws with all kinds of shapes and calls.
+- That this page's examples print what it shows. test/readme.sh runs them.
 - That a table without limits stores nothing for them.
 
 tests/model.tests also compares a table with a plain list of cells, on generated hierarchies and

@@ -1,7 +1,7 @@
 // Undoing a write, as a user of the package sees it.
 
 import subtotals {
-  Axis, Change, Changes, Flaw, LockedCell, MalformedChange, Member, StaleChange, Table,
+  Axis, Change, Changes, Flaw, LockedCell, MalformedChange, Member, Spread, StaleChange, Table,
   ValueBeyondLimit,
 }
 
@@ -199,4 +199,47 @@ test "a write to a table with no axes can be undone" {
   write = table.write([], 7, :evenly)
   expect table.undo(Changes {}) == Changes {}
   expect table.undo(write) == Changes { cells: [Change { address: [], before: 7, after: 0 }] }
+}
+
+test "small steps skew a plan, unless each is undone before the next" {
+  (spread, skewed, fair) = each<(Spread, List<Int>, List<Int>)>(
+    (:evenly, [40, 30, 60], [20, 40, 70]),
+    (:in_proportion, [10, 30, 90], [13, 39, 78]),
+  )
+
+  var table = row([10, 30, 60])
+  for total in 101..=130 { _ = table.write(all, total, spread) }
+  expect table.cells(all) == skewed
+
+  table = row([10, 30, 60])
+  var step = Changes {}
+  for total in 101..=130 {
+    _ = table.undo(step)
+    step = table.write(all, total, spread)
+  }
+
+  expect table.cells(all) == fair
+}
+
+test "README.md's way of stepping ends where one write of the last accepted total would" (
+  values: [i8; 3],
+  totals: List<i16>,
+  spread: Spread,
+) {
+  var start = row(values.map(value => Int(value)))
+  start.set_ceiling(all, 127)
+  var table = copy start, expected = start.cells(all), step = Changes {}
+  for total in totals {
+    undone = table.undo(step)
+    step = table.write(all, total, spread) catch subtotals.Refusal(_) { table.undo(undone) }
+
+    var once = copy start
+    _ = once.write(all, total, spread) catch subtotals.Refusal(_) {
+      expect table.cells(all) == expected
+      continue
+    }
+
+    expected = once.cells(all)
+    expect table.cells(all) == expected
+  }
 }
