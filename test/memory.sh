@@ -1,11 +1,11 @@
 #!/bin/sh
-# Holds each of test/memory/main.stet's plans to README.md's figures for memory. A script in Stet
+# Holds each of memory/main.stet's plans to README.md's figures for memory. A script in Stet
 # wouldn't get the optimized build that those figures are for, so this makes one.
 set -eu
 
 work=$(mktemp -d)
 trap 'rm -rf "$work"' EXIT
-stet build test/memory/main.stet -o "$work/memory"
+stet build memory/main.stet -o "$work/memory"
 
 count=$("$work/memory")
 failed=0

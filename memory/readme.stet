@@ -1,6 +1,6 @@
 // Works out README.md's sum for memory from the page itself, so that the two can't drift apart.
 
-const page: Str = embed "../../README.md"
+const page: Str = embed "../README.md"
 
 pub data Sizes { axes: Int, names: Int, addresses: Int, length: Int, depth: Int }
 
