@@ -2,6 +2,9 @@
 
 const page: Str = embed "../README.md"
 
+// A row or a part of one that the page lacks, or that isn't a formula.
+pub data Unreadable { text: Text }
+
 pub data Sizes { axes: Int, names: Int, addresses: Int, length: Int, depth: Int }
 
 // `changes` is the number in all of the lists together.
@@ -24,7 +27,7 @@ pub fn Sizes.sum(self, use: Uses) -> Int {
 
 fn Sizes.row(self, label: Str, changes: Int = 0) -> Int {
   line = page.lines().first_where(each => each.starts_with("| {label} |"))
-    else panic("README.md has no row for {label}")
+    else fail Unreadable { text: label }
   evaluate(
     column(line, 2),
     Map.of_pairs([
@@ -39,7 +42,7 @@ fn Sizes.row(self, label: Str, changes: Int = 0) -> Int {
 }
 
 fn column(line: Str, number: Int) -> Str {
-  line.split('|').get(number) else panic("a row is short")
+  line.split('|').get(number) else fail Unreadable { text: line }
 }
 
 // A formula has numbers, names, +, × and parentheses.
@@ -54,10 +57,10 @@ fn evaluate(formula: Str, values: Map<Text, Int>) -> Int {
         (sum, product) = (0, 1)
       }
       ")" => {
-        (outer_sum, outer_product) = outer.pop() else panic("{formula} has too many )")
+        (outer_sum, outer_product) = outer.pop() else fail Unreadable { text: formula }
         (sum, product) = (outer_sum, outer_product * (sum + product))
       }
-      else => product *= (word.to_int() else values.get(word) else panic("what is {word}?"))
+      else => product *= (word.to_int() else values.get(word) else fail Unreadable { text: word })
     }
   }
 
