@@ -44,7 +44,8 @@ demo/main.stet is a longer example, which prints a whole table and handles a ref
 ## Calls
 An *address* has one name for each axis, in the table's order. That may be a position, a group, or
 the axis's own name, which stands for all of it. A call that fails changes nothing, and any call
-that takes an address fails with an `AddressError` if it names nothing.
+that takes an address fails with an `AddressError` if it names nothing, before it checks anything
+else.
 
 | Call | What it does |
 |-|-|
@@ -55,12 +56,12 @@ that takes an address fails with an `AddressError` if it names nothing.
 | `Table.new(axes)` | Makes a table of unlocked zeros, without limits. Fails with `TooLarge` above 2^48 cells and totals. |
 | `total(address)` | Returns a total, or one cell's value. |
 | `cells(address)` | Returns the cells under it in order of position, with the last axis changing fastest. |
-| `fill(address, values)` | Sets those cells, in that order. Fails with `WrongCount`, or else `LockedCell` if one that's locked would change, or else `ValueBeyondLimit` if a value is beyond its cell's limits. |
+| `fill(address, values)` | Loads values into those cells, in that order, and returns no list of changes. Fails with `WrongCount`, or else `LockedCell` if one that's locked would change, or else `ValueBeyondLimit` if a value is beyond its cell's limits. |
 | `write(address, total, spread)` | Overwrites a total or a cell, and returns the `cells` and the other `totals` that changed, each with its `address`, `before` and `after`. |
 | `undo(changes)` | Puts back the cells that a write changed, and returns the `cells` and all the `totals` that this changed. See "Undoing a write". |
 | `lock(address)`, `unlock(address)` | Locks or unlocks every cell under it. |
 | `is_locked(address)` | Says whether every cell under it is locked. |
-| `set_floor(address, floor)`, `set_ceiling(address, ceiling)` | Replaces that limit on every cell under it, locked or not. It moves no cell, and fails with `CellBeyondLimit` if one is already beyond it. |
+| `set_floor(address, floor)`, `set_ceiling(address, ceiling)` | Replaces that limit on every cell under it, locked or not. It limits each cell, and not their total. It moves no cell, and fails with `CellBeyondLimit` if one is already beyond it. |
 | `clear_floor(address)`, `clear_ceiling(address)` | Takes that limit off every cell under it. |
 | `limits(address)` | Returns each cell's `Limits`, in the order of `cells`. Its `floor` and `ceiling` are `none` where it has none. |
 | `reach(address)` | Returns its `lowest` and `highest` total: the locked cells at their values, plus the others all at their floors, or all at their ceilings. |
@@ -69,8 +70,13 @@ that takes an address fails with an `AddressError` if it names nothing.
 the order of `cells`, or for an undo in the list that it was given.
 
 A cell is an `Int`, and may be negative unless you give it a floor. It may equal its limit. Without
-a floor or a ceiling it's limited by that end of an `Int`'s range, which is what `Limits.lowest()`
-and `highest()` then return. A total is an `i128`, so it can't overflow.
+a floor or a ceiling it's limited by that end of an `Int`'s range, and stops there as at any other
+limit. That end is what `Limits.lowest()` and `highest()` then return. A total is an `i128`, so it
+can't overflow.
+
+A write's `totals` leave out the one that was written. Changed cells are listed in order of
+position, with the last axis changing fastest. Changed totals are in the same order, with each
+axis's groups after all of its positions, and each group after the groups inside it.
 
 ## How a write is spread
 `:evenly` gives each unlocked cell the same share of the difference. `:in_proportion` scales them
@@ -87,7 +93,10 @@ gives 0, 36 and 86. In proportion, cells at zero get nothing until all the other
 then share the rest evenly.
 
 There's one exception. In proportion, where some unlocked cells are positive and some negative, no
-cell is stopped, and the write is refused unless every rounded share is within its cell's limits.
+cell is stopped, however small the negative ones are. The write is refused unless every rounded
+share is within its cell's limits. Such cells are still scaled by one factor, so raising the total
+of 30 and -10 from 20 to 40 gives 60 and -20. Cells that nearly cancel out swing far, and writing
+100 over 1,000 and -999 gives 100,000 and -99,900.
 
 Writing the value that a total already has always succeeds. Any other write fails with the first
 `Refusal` that applies:
@@ -293,7 +302,7 @@ program that imports the package doesn't inherit that proof, so it can't say `mu
 file that calls a table. It can say `must only panic explicitly`.
 
 ## What's only tested
-- That the lists of changes are in the order that NOTES.md gives.
+- That the lists of changes are in the order that "Calls" gives.
 - The wording of each failure.
 - That a plan of 1.2 million cells works, with limits and without, and that its writes can be
   undone. test/large_plan.stet prints its times, and sets no limit on them.

@@ -1,5 +1,5 @@
 // Compares the package with a plain list of cells, on generated hierarchies and steps. The model is
-// written from SPEC.md and NOTES.md, and calls none of the package's code.
+// written from SPEC.md, README.md and NOTES.md, and calls none of the package's code.
 
 import big { Integer }
 import subtotals {
