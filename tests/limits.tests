@@ -1,18 +1,9 @@
-// Floors and ceilings, as a user of the package sees them.
+// Floors and ceilings.
 
 import subtotals {
-  Axis, CellBeyondLimit, Limits, LockedCell, Change, Member, Reach, Table, ValueBeyondLimit,
+  Axis, CellBeyondLimit, Limits, LockedCell, Member, Reach, Table, ValueBeyondLimit,
 }
-
-const all: List<Text> = ["all"]
-
-// Has one axis, whose positions are a, b, c and so on.
-fn row(values: [Int]) -> Table {
-  positions = List.filled_by(values.size, at => Member.position("{Char(u8('a' + at))}"))
-  var table = Table.new([Axis.new("all", positions)])
-  table.fill(all, values)
-  table
-}
+import ./helpers { all, lines, row }
 
 // Writes the grand total, and returns the cells.
 fn written(edit table: Table, total: i128, spread: subtotals.Spread) -> List<Int> {
@@ -45,10 +36,6 @@ test "in proportion, cells at zero get nothing until the others have stopped" {
   table.set_ceiling(["b"], 45)
   expect written(edit table, 44, :in_proportion) == [0, 44, 0]
   expect written(edit table, 50, :in_proportion) == [3, 45, 2]
-}
-
-fn lines(changes: [Change]) -> List<Text> {
-  changes.map(change => "{change.address.join(" ")}: {change.before} to {change.after}")
 }
 
 test "locks and limits decide an address's reach, and only totals within it can be written" {

@@ -1,26 +1,13 @@
-// Undoing a write, as a user of the package sees it.
+// Undoing a write.
 
 import subtotals {
   Axis, Change, Changes, Flaw, LockedCell, MalformedChange, Member, Spread, StaleChange, Table,
   ValueBeyondLimit,
 }
-
-const all: List<Text> = ["all"]
-
-// Has one axis, whose positions are a, b, c and so on.
-fn row(values: [Int]) -> Table {
-  positions = List.filled_by(values.size, at => Member.position("{Char(u8('a' + at))}"))
-  var table = Table.new([Axis.new("all", positions)])
-  table.fill(all, values)
-  table
-}
+import ./helpers { all, lines, row }
 
 fn change(name: Str, before: i128, after: i128) -> Change {
   Change { address: [name], before, after }
-}
-
-fn lines(changes: [Change]) -> List<Text> {
-  changes.map(each => "{each.address.join(" ")}: {each.before} to {each.after}")
 }
 
 test "an undo brings back what typing the old total can't, and undoing that is a redo" {
