@@ -1,7 +1,9 @@
 // Making a table, and addressing, filling and locking its cells.
 
-import subtotals { AddressError, LockedCell, Table, TooLarge, WrongCount }
-import ./helpers { months, plan }
+import subtotals {
+  AddressError, Axis, Changes, Limits, LockedCell, Member, Spread, Table, TooLarge, WrongCount,
+}
+import ./helpers { all, months, plan, row }
 
 // Whether each of the plan's cells is locked.
 fn locks(table: Table) -> List<Bool> {
@@ -85,6 +87,32 @@ test "a table with no axes is a single cell" {
   var table = Table.new([])
   table.fill([], [7])
   expect table.total([]) == 7
+}
+
+test "an empty group has no cells, so it's locked at zero" {
+  var table = Table.new([Axis.new("All", [Member.position("a"), Member.group("Soon", [])])])
+  expect table.total(["Soon"]) == 0 and table.cells(["Soon"]).is_empty()
+  expect table.is_locked(["Soon"])
+  expect table.fill(["Soon"], []) succeeds
+
+  spread = each(Spread.all)
+  expect table.write(["Soon"], 0, spread) == Changes {}
+  expect table.write(["Soon"], 1, spread) fails :all_locked
+}
+
+test "a copy of a table has its own cells, locks and limits" {
+  var original = row([10, 30, 60])
+  var copied = copy original
+  copied.lock(["a"])
+  copied.set_ceiling(["b"], 35)
+  _ = copied.write(all, 120, :evenly)
+  expect copied.cells(all) == [10, 35, 75]
+
+  expect original.cells(all) == [10, 30, 60]
+  expect every name in ["a", "b", "c"] { not original.is_locked([name]) }
+  expect original.limits(all) == List.filled(3, Limits {})
+  _ = original.write(all, 120, :evenly)
+  expect original.cells(all) == [17, 37, 66]
 }
 
 test "a table that no list could hold is refused" {

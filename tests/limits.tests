@@ -136,3 +136,12 @@ test "a cell without limits stops at the end of an Int's range" {
   expect written(edit table, most + 1, :evenly) == [Int.max_value(), 1]
   expect table.write(all, 2 * most + 1, :evenly) fails :out_of_range
 }
+
+test "a limit at the end of an Int's range reads back as a number, and reaches as far as none" {
+  (least, most) = (Int.min_value(), Int.max_value())
+  var table = row([0, 0])
+  table.set_floor(["a"], least)
+  table.set_ceiling(["a"], most)
+  expect table.limits(all) == [Limits { floor: least, ceiling: most }, Limits {}]
+  expect table.reach(each(["a"], ["b"])) == Reach { lowest: least, highest: most }
+}

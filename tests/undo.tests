@@ -59,6 +59,15 @@ test "an undo that would wipe out later work is refused" {
   expect table.undo(first) fails StaleChange { index: 0 }
 }
 
+test "an undo can't tell that a cell was changed and then changed back" {
+  var table = row([10])
+  first = table.write(["a"], 15, :evenly)
+  _ = table.write(["a"], 99, :evenly)
+  _ = table.write(["a"], 15, :evenly)
+  _ = table.undo(first)
+  expect table.total(["a"]) == 10
+}
+
 test "an undo doesn't report a total whose cells' changes cancel out" {
   var table =
     Table.new([Axis.new("all", [Member.group_of("ab", ["a", "b"]), Member.position("c")])])

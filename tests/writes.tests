@@ -1,7 +1,7 @@
 // Writing a total: how it's spread, when it's refused and what it reports.
 
-import subtotals { Changes, Spread, Table }
-import ./helpers { lines, plan, products }
+import subtotals { Axis, Changes, Member, Spread, Table }
+import ./helpers { all, lines, plan, products, row }
 
 test "an even write gives each cell the same, and leftover units to the first ones" {
   var table = plan()
@@ -56,6 +56,18 @@ test "cells that cancel out can be spread over evenly, but not in proportion" {
   expect table.write(["Apr", "Tea"], 4, :in_proportion) fails :no_proportions
   _ = table.write(["Apr", "Tea"], 4, :evenly)
   expect table.cells(["Apr", "Tea"]) == [7, -3]
+}
+
+test "in proportion, one factor scales cells of any sign, and swings those that nearly cancel out" {
+  (start, total, end) = each<(List<Int>, Int, List<Int>)>(
+    ([-10, -30, -60], -155, [-16, -46, -93]),
+    ([-10, -30, -60], 50, [5, 15, 30]),
+    ([1000, -999], 100, [100_000, -99_900]),
+  )
+
+  var table = row(start)
+  _ = table.write(all, total, :in_proportion)
+  expect table.cells(all) == end
 }
 
 test "a write that the cells' range has no room for changes nothing" {
@@ -114,6 +126,31 @@ test "a write returns the cells and the other totals that changed" {
 test "a cell that's written is among the cells that changed" {
   var table = plan()
   expect lines(table.write(["Jan", "Coffee"], 6, :evenly).cells) == ["Jan Coffee: 5 to 6"]
+}
+
+fn drinks() -> Table {
+  hot = [Member.group_of("Tea", ["Green", "Black"]), Member.position("Coffee")]
+  members = [Member.position("Water"), Member.group("Hot", hot), Member.group_of("Cold", ["Juice"])]
+  Table.new([Axis.new("All", members)])
+}
+
+test "cells are reported in order of position, and each group after the groups inside it" {
+  var table = drinks()
+  changes = table.write(["All"], 5, :evenly)
+  expect lines(changes.cells)
+    == ["Water: 0 to 1", "Green: 0 to 1", "Black: 0 to 1", "Coffee: 0 to 1", "Juice: 0 to 1"]
+  expect lines(changes.totals) == ["Tea: 0 to 2", "Hot: 0 to 3", "Cold: 0 to 1"]
+}
+
+test "a group of one position is reported as a total, unless it's the one that was written" {
+  var table = drinks()
+  _ = table.write(["All"], 5, :evenly)
+  to_group = table.write(["Cold"], 4, :evenly)
+  expect lines(to_group.cells) == ["Juice: 1 to 4"] and lines(to_group.totals) == ["All: 5 to 8"]
+
+  to_cell = table.write(["Juice"], 6, :evenly)
+  expect lines(to_cell.cells) == ["Juice: 4 to 6"]
+  expect lines(to_cell.totals) == ["Cold: 4 to 6", "All: 8 to 10"]
 }
 
 test "a total isn't reported if the changes to its cells cancel out" {
