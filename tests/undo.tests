@@ -110,7 +110,7 @@ test "the totals that are listed are ignored, even if they're nonsense" {
   expect table.cells(all) == [0, 2] and lines(undo.totals) == ["all: 3 to 2"]
 }
 
-test "a cell that was locked after the write holds up the whole undo, until it's unlocked" {
+test "a lock on a cell that isn't listed doesn't hold up an undo, or count toward its index" {
   var table = row([10, 20, 30])
   table.lock(["a"])
   write = table.write(all, 64, :evenly)
@@ -123,21 +123,7 @@ test "a cell that was locked after the write holds up the whole undo, until it's
   expect table.cells(all) == [10, 20, 30] and table.is_locked(["a"])
 }
 
-test "an undo can take a cell back to a limit that was set since, but not beyond it" {
-  var table = row([10, 20, 30])
-  write = table.write(all, 66, :evenly)
-  table.set_floor(["b"], 21)
-  expect table.undo(write) fails ValueBeyondLimit { index: 1 }
-  expect table.cells(all) == [12, 22, 32]
-
-  table.set_floor(["b"], 20)
-  undo = table.undo(write)
-  table.set_ceiling(["c"], 31)
-  expect table.undo(undo) fails ValueBeyondLimit { index: 2 }
-  expect table.cells(all) == [10, 20, 30]
-}
-
-test "an undo that a lock and then a floor held up succeeds once both are gone" {
+test "a later lock or limit holds up an undo until it's gone, or is one that the cell may equal" {
   var table = row([10, 20, 30])
   write = table.write(all, 66, :evenly)
   table.lock(["c"])
@@ -149,8 +135,13 @@ test "an undo that a lock and then a floor held up succeeds once both are gone" 
   expect table.undo(write) fails ValueBeyondLimit { index: 1 }
   expect table.cells(all) == [12, 22, 32]
 
-  table.clear_floor(["b"])
-  _ = table.undo(write)
+  if each(true, false) { table.clear_floor(["b"]) } else { table.set_floor(["b"], 20) }
+  undo = table.undo(write)
+  expect table.cells(all) == [10, 20, 30]
+
+  // A redo is held up in the same way.
+  table.set_ceiling(["c"], 31)
+  expect table.undo(undo) fails ValueBeyondLimit { index: 2 }
   expect table.cells(all) == [10, 20, 30]
 }
 
