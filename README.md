@@ -311,6 +311,6 @@ file that calls a table. It can say `must only panic explicitly`.
 - That this page's examples print what it shows. test/readme.sh runs them.
 - That a table without limits stores nothing for them.
 
-tests/model.tests also compares a table with a plain list of cells, on generated hierarchies and
+tests/against_model.tests also compares a table with a plain list of cells, on generated hierarchies and
 calls, with values and limits up to both ends of an `Int`'s range. It stops cells a round at a time,
 as "How a write is spread" describes. It undoes earlier writes too, and lists that it has damaged.

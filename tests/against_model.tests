@@ -4,7 +4,7 @@ import subtotals {
   Axis, CellBeyondLimit, Change, Changes, Limits, LockedCell, Member, Reach, Refusal, Spread, Table,
   ValueBeyondLimit, WrongCount,
 }
-import ./model { Cell, Model, changes_between }
+import ./model { Cell, Model }
 
 // An axis is drawn as an outline, which is read from left to right.
 type Mark = position | open_group | close_group
@@ -51,6 +51,24 @@ type Step =
 
 type Steps = List<Step> where it.size <= 12
 
+// A real table and its model. Each `check_` method takes one step in both, and compares them.
+// `history` has what each write and undo returned, if it changed anything.
+type Pair { table: Table, model: Model, history: List<Changes> = [] }
+
+// Fills the cells by repeating `start`, or leaves them at zero if it's empty.
+fn Pair.new(outlines: [List<Mark>], start: [Value]) -> Pair {
+  var model = Model { cells: [Cell { names: [] }], addresses: [[]] }, axes = List<Axis>()
+  for outline in outlines { axes.push(add_axis(edit model, outline)) }
+  var pair = Pair { table: Table.new(axes), model }
+  pair.check_fill(pair.address(0), start)
+  pair
+}
+
+// Generated numbers tend to be small, so those pick the larger groups, and 0 the grand total.
+fn Pair.address(self, pick: u16) -> List<Text> { picked(@model.addresses.reversed(), pick) }
+
+fn picked(addresses: [List<Text>], pick: u16) -> [Text] { addresses[Int(pick) % addresses.size] }
+
 // Builds the real axis, and adds the same axis to the model.
 fn add_axis(edit model: Model, outline: [Mark]) -> Axis {
   var open: List<Text> = ["all"], members: List<List<Member>> = [[]]
@@ -89,37 +107,48 @@ fn Value.number(self) -> Int {
   }
 }
 
-fn check_fill(edit table: Table, edit model: Model, address: [Text], pattern: [Value]) {
+fn Target.total(self, model: Model, address: [Text]) -> i128 {
+  match self {
+    :near(offset) => model.total(address) + offset
+    :exactly(value) => value.number()
+    :multiple(value, times) => i128(value) * times
+    :product(a, b) => i128(a) * b
+    :near_lowest(offset) => model.reach(address).0 + offset
+    :near_highest(offset) => model.reach(address).1 + offset
+  }
+}
+
+fn Pair.check_fill(edit self, address: [Text], pattern: [Value]) {
   if pattern.is_empty() { return }
-  under = model.indexes_under(address)
+  under = @model.indexes_under(address)
   values = List.filled_by(under.size, k => pattern[k % pattern.size].number())
   for count in [0, under.size - 1, under.size + 1] {
     if count < 0 or count == under.size { continue }
-    expect table.fill(address, List.filled(count, 1)) fails WrongCount(wrong)
+    expect @table.fill(address, List.filled(count, 1)) fails WrongCount(wrong)
       and wrong == WrongCount { values: count, cells: under.size }
   }
 
   for k, i in under {
-    if model.cells[i].is_locked and model.cells[i].value != values[k] {
-      expect table.fill(address, values) fails LockedCell(locked) and locked.index == k
+    if @model.cells[i].is_locked and @model.cells[i].value != values[k] {
+      expect @table.fill(address, values) fails LockedCell(locked) and locked.index == k
       return
     }
   }
 
   for k, i in under {
-    if not Cell { ..model.cells[i], value: values[k] }.is_within_limits() {
-      expect table.fill(address, values) fails ValueBeyondLimit(beyond) and beyond.index == k
+    if not Cell { ..@model.cells[i], value: values[k] }.is_within_limits() {
+      expect @table.fill(address, values) fails ValueBeyondLimit(beyond) and beyond.index == k
       return
     }
   }
 
-  table.fill(address, values)
-  for k, i in under { model.cells[i].value = values[k] }
+  @table.fill(address, values)
+  for k, i in under { @model.cells[i].value = values[k] }
 }
 
-fn check_limit(edit table: Table, edit model: Model, address: [Text], side: Side, limit: Limit) {
-  under = model.indexes_under(address)
-  values = under.map(i => model.cells[i].value)
+fn Pair.check_limit(edit self, address: [Text], side: Side, limit: Limit) {
+  under = @model.indexes_under(address)
+  values = under.map(i => @model.cells[i].value)
   number: Int? = match limit {
     :cleared => none
     :at(value) => value.number()
@@ -127,19 +156,19 @@ fn check_limit(edit table: Table, edit model: Model, address: [Text], side: Side
     :beside(gap) => (values.max() else 0).checked_add(gap)
   }
 
-  var after = copy model
+  var after = copy @model
   for k, i in under {
     edit cell = after.cells[i]
     if side is :floor { cell.floor = number } else { cell.ceiling = number }
     if not cell.is_within_limits() {
-      expect set_limit(edit table, address, side, number) fails CellBeyondLimit(beyond)
+      expect set_limit(edit @table, address, side, number) fails CellBeyondLimit(beyond)
         and beyond.index == k
       return
     }
   }
 
-  set_limit(edit table, address, side, number)
-  model = after
+  set_limit(edit @table, address, side, number)
+  @model = after
 }
 
 fn set_limit(edit table: Table, address: [Text], side: Side, limit: Int?) {
@@ -155,62 +184,56 @@ fn set_limit(edit table: Table, address: [Text], side: Side, limit: Int?) {
 }
 
 // Gives each cell a limit of its own.
-fn check_limit_each(edit table: Table, edit model: Model, side: Side, pattern: [Limit]) {
+fn Pair.check_limit_each(edit self, side: Side, pattern: [Limit]) {
   if pattern.is_empty() { return }
-  for k, address in model.cells.map(cell => cell.address()) {
-    check_limit(edit table, edit model, address, side, pattern[k % pattern.size])
+  for k, address in @model.cells.map(cell => cell.address()) {
+    @check_limit(address, side, pattern[k % pattern.size])
   }
 }
 
-fn check_write(edit table: Table, edit model: Model, address: [Text], total: i128, spread: Spread) {
-  after = model.written(address, total, spread) catch expected {
-    _ = table.write(address, total, spread) catch Refusal(refusal) {
-      expect refusal == expected
-      return
-    }
+fn Pair.set_lock(edit self, address: [Text], is_locked: Bool) {
+  if is_locked { @table.lock(address) } else { @table.unlock(address) }
+  for i in @model.indexes_under(address) { @model.cells[i].is_locked = is_locked }
+}
 
-    panic("the write should have been refused, because {expected}")
+fn Pair.check_write(edit self, address: [Text], total: i128, spread: Spread) {
+  after = @model.written(address, total, spread) catch expected {
+    expect @table.write(address, total, spread) fails Refusal(refusal) and refusal == expected
+    return
   }
 
-  changes = table.write(address, total, spread)
-  cells = model.cells.map(cell => cell.address())
-  others = model.addresses.filter(other => other != address and not cells.has(other))
-  expect changes.cells == changes_between(model, after, cells)
-  expect changes.totals == changes_between(model, after, others)
+  changes = @table.write(address, total, spread)
 
   // Undoing it straight away puts everything back.
-  var undone = copy table
+  var undone = copy @table
   _ = undone.undo(changes)
-  expect model.addresses.all(each => undone.total(each) == model.total(each))
+  expect @model.addresses.all(each => undone.total(each) == @model.total(each))
 
-  model = after
-  if not changes.cells.is_empty() { model.history.push(changes) }
+  @check_changes(changes, after, written: address)
 }
 
-fn check_undo(edit table: Table, edit model: Model, pick: u16, damages: [(u16, Damage)]) {
-  choices = model.history.reversed() + [Changes {}]
+fn Pair.check_undo(edit self, pick: u16, damages: [(u16, Damage)]) {
+  choices = @history.reversed() + [Changes {}]
   var write = copy choices[Int(pick) % choices.size]
   for (at, damage) in damages {
     if write.cells.is_empty() { break }
-    damage_entry(edit write.cells, Int(at) % write.cells.size, damage, model.addresses)
+    damage_entry(edit write.cells, Int(at) % write.cells.size, damage, @model.addresses)
   }
 
-  after = model.undone(write.cells) catch expected {
-    _ = table.undo(write) catch refusal {
-      expect "{refusal}" == "{expected}"
-      return
-    }
-
-    panic("the undo should have been refused, because {expected}")
+  after = @model.undone(write.cells) catch expected {
+    expect @table.undo(write) fails refusal and "{refusal}" == "{expected}"
+    return
   }
 
-  changes = table.undo(write)
-  cells = model.cells.map(cell => cell.address())
-  totals = model.addresses.filter(address => not cells.has(address))
-  expect changes.cells == changes_between(model, after, cells)
-  expect changes.totals == changes_between(model, after, totals)
-  model = after
-  if not changes.cells.is_empty() { model.history.push(changes) }
+  changes = @table.undo(write)
+  @check_changes(changes, after, written: none)
+}
+
+// Compares what a write or an undo returned, and then moves the model on.
+fn Pair.check_changes(edit self, changes: Changes, after: Model, written: List<Text>?) {
+  expect changes == @model.changes_to(after, written)
+  @model = after
+  if not changes.cells.is_empty() { @history.push(changes) }
 }
 
 fn damage_entry(edit changes: List<Change>, at: Int, damage: Damage, addresses: [List<Text>]) {
@@ -226,16 +249,16 @@ fn damage_entry(edit changes: List<Change>, at: Int, damage: Damage, addresses: 
   }
 }
 
-fn check_reads(table: Table, model: Model) {
-  for address in model.addresses {
-    under = model.cells.filter(cell => cell.is_under(address))
-    expect table.total(address) == model.total(address)
-    expect table.cells(address) == under.map(cell => cell.value)
-    expect table.is_locked(address) == under.all(cell => cell.is_locked)
-    expect table.limits(address)
+fn Pair.check_reads(self) {
+  for address in @model.addresses {
+    under = @model.cells.filter(cell => cell.is_under(address))
+    expect @table.total(address) == @model.total(address)
+    expect @table.cells(address) == under.map(cell => cell.value)
+    expect @table.is_locked(address) == under.all(cell => cell.is_locked)
+    expect @table.limits(address)
       == under.map(cell => Limits { floor: cell.floor, ceiling: cell.ceiling })
-    (lowest, highest) = model.reach(address)
-    expect table.reach(address) == Reach { lowest, highest }
+    (lowest, highest) = @model.reach(address)
+    expect @table.reach(address) == Reach { lowest, highest }
     expect under.all(cell => cell.is_within_limits())
   }
 }
@@ -245,43 +268,23 @@ test "a table agrees with a plain list of cells" (
   start: List<Value>,
   steps: Steps,
 ) {
-  var model = Model { cells: [Cell { names: [] }], addresses: [[]] }, axes = List<Axis>()
-  for outline in outlines { axes.push(add_axis(edit model, outline)) }
-  var table = Table.new(axes)
-
-  // Generated numbers tend to be small, and this way those pick the larger groups.
-  addresses = model.addresses.reversed()
-  check_fill(edit table, edit model, addresses[0], start)
-
+  var pair = Pair(outlines, start)
   for step in steps {
     match step {
-      :fill(pick, pattern) => check_fill(edit table, edit model, picked(addresses, pick), pattern)
-      :lock(pick) | :unlock(pick) => {
-        address = picked(addresses, pick)
-        if step is :lock(_) { table.lock(address) } else { table.unlock(address) }
-        for i in model.indexes_under(address) { model.cells[i].is_locked = step is :lock(_) }
-      }
-      :limit(pick, side, limit) =>
-        check_limit(edit table, edit model, picked(addresses, pick), side, limit)
-      :limit_each(side, pattern) => check_limit_each(edit table, edit model, side, pattern)
-      :undo(pick) => check_undo(edit table, edit model, pick, [])
-      :undo_damaged(pick, damages) => check_undo(edit table, edit model, pick, damages)
+      :fill(pick, pattern) => pair.check_fill(pair.address(pick), pattern)
+      :lock(pick) => pair.set_lock(pair.address(pick), true)
+      :unlock(pick) => pair.set_lock(pair.address(pick), false)
+      :limit(pick, side, limit) => pair.check_limit(pair.address(pick), side, limit)
+      :limit_each(side, pattern) => pair.check_limit_each(side, pattern)
+      :undo(pick) => pair.check_undo(pick, [])
+      :undo_damaged(pick, damages) => pair.check_undo(pick, damages)
       :write(pick, target, spread) => {
-        address = picked(addresses, pick)
-        total: i128 = match target {
-          :near(offset) => model.total(address) + offset
-          :exactly(value) => value.number()
-          :multiple(value, times) => i128(value) * times
-          :product(a, b) => i128(a) * b
-          :near_lowest(offset) => model.reach(address).0 + offset
-          :near_highest(offset) => model.reach(address).1 + offset
-        }
-
-        check_write(edit table, edit model, address, total, spread)
+        address = pair.address(pick)
+        pair.check_write(address, target.total(pair.model, address), spread)
       }
     }
 
-    check_reads(table, model)
+    pair.check_reads()
   }
 }
 
@@ -291,24 +294,23 @@ type LimitedRow = List<(Value, Gap, Gap)> where 1 <= it.size <= 7
 type Signs = positive | negative | either
 
 test "a row with close limits agrees with it too" (row: LimitedRow, signs: Signs, spread: Spread) {
-  var model = Model { cells: [Cell { names: [] }], addresses: [[]] }
-  var table = Table.new([add_axis(edit model, List.filled(row.size - 1, Mark.position))])
+  var pair = Pair([List.filled(row.size - 1, Mark.position)], [])
   for k, (value, below, above) in row {
     is_flipped =
       (signs is :positive and value.number() < 0) or (signs is :negative and value.number() > 0)
     number = if is_flipped { ~value.number() } else { value.number() }
-    address = model.cells[k].address()
-    check_fill(edit table, edit model, address, [:wide(number)])
-    check_limit(edit table, edit model, address, :floor, :at(:wide(number.saturating_sub(below))))
-    check_limit(edit table, edit model, address, :ceiling, :at(:wide(number.saturating_add(above))))
+    address = pair.model.cells[k].address()
+    pair.check_fill(address, [:wide(number)])
+    pair.check_limit(address, :floor, :at(:wide(number.saturating_sub(below))))
+    pair.check_limit(address, :ceiling, :at(:wide(number.saturating_add(above))))
   }
 
   // Every total within reach is written, and one past each end.
-  (lowest, highest) = model.reach(["all"])
+  (lowest, highest) = pair.model.reach(["all"])
   for offset in -1..=Int(highest - lowest) + 1 {
-    var written = copy table, expected = copy model
-    check_write(edit written, edit expected, ["all"], lowest + offset, spread)
-    expect written.cells(["all"]) == expected.cells.map(cell => cell.value)
+    var written = copy pair
+    written.check_write(["all"], lowest + offset, spread)
+    expect written.table.cells(["all"]) == written.model.cells.map(cell => cell.value)
   }
 }
 
@@ -325,34 +327,24 @@ test "undoing recent writes agrees with it too" (
   obstacles: Obstacles,
   damages: Damages,
 ) {
-  var model = Model { cells: [Cell { names: [] }], addresses: [[]] }, axes = List<Axis>()
-  for outline in outlines { axes.push(add_axis(edit model, outline)) }
-  var table = Table.new(axes)
-  addresses = model.addresses.reversed()
-  check_fill(edit table, edit model, addresses[0], start)
+  var pair = Pair(outlines, start)
   for (pick, offset, spread) in writes {
-    address = picked(addresses, pick)
-    check_write(edit table, edit model, address, model.total(address) + offset * 3, spread)
+    address = pair.address(pick)
+    pair.check_write(address, pair.model.total(address) + offset * 3, spread)
   }
 
   for obstacle in obstacles {
     match obstacle {
-      :lock(pick) => {
-        table.lock(picked(addresses, pick))
-        for i in model.indexes_under(picked(addresses, pick)) { model.cells[i].is_locked = true }
-      }
-      :limit(pick, side) =>
-        check_limit(edit table, edit model, picked(addresses, pick), side, :beside(0))
+      :lock(pick) => pair.set_lock(pair.address(pick), true)
+      :limit(pick, side) => pair.check_limit(pair.address(pick), side, :beside(0))
     }
   }
 
-  for pick in 0..model.history.size {
+  for pick in 0..pair.history.size {
     for harm in [List<(u16, Damage)>(), damages] {
-      var undone = copy table, expected = copy model
-      check_undo(edit undone, edit expected, u16(pick), harm)
-      check_reads(undone, expected)
+      var undone = copy pair
+      undone.check_undo(u16(pick), harm)
+      undone.check_reads()
     }
   }
 }
-
-fn picked(addresses: [List<Text>], pick: u16) -> [Text] { addresses[Int(pick) % addresses.size] }

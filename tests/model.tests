@@ -18,8 +18,7 @@ pub data Cell {
 }
 
 // The addresses are in the order that changes are listed in, which puts the grand total last.
-// `history` has what each write and undo returned, if it changed anything.
-pub data Model { cells: List<Cell>, addresses: List<List<Text>>, history: List<Changes> = [] }
+pub data Model { cells: List<Cell>, addresses: List<List<Text>> }
 
 pub fn Cell.is_under(self, address: [Text]) -> Bool {
   every axis, name in address { @names[axis].has(name) }
@@ -174,7 +173,17 @@ fn shares(amount: i128, weights: [Int]) -> List<Integer> {
   given
 }
 
-pub fn changes_between(before: Model, after: Model, addresses: [List<Text>]) -> List<Change> {
+// What a write to an address should return, or without one an undo.
+pub fn Model.changes_to(self, after: Model, written: List<Text>?) -> Changes {
+  cells = @cells.map(cell => cell.address())
+  totals = @addresses.filter(address => address != written and not cells.has(address))
+  Changes {
+    cells: changes_between(self, after, cells),
+    totals: changes_between(self, after, totals),
+  }
+}
+
+fn changes_between(before: Model, after: Model, addresses: [List<Text>]) -> List<Change> {
   addresses
     .map(address => Change { address, before: before.total(address), after: after.total(address) })
     .filter(change => change.before != change.after)
