@@ -10,29 +10,30 @@ must not panic
 must terminate
 must be proved
 
-import ./src/address as addresses { is_first_mistake, is_known, locate }
+import ./src/address { is_first_mistake, is_known, locate }
+import ./src/ascending { is_ascending_below }
 import ./src/axis
 import ./src/changes { Outcome, Snapshot }
 import ./src/described { address_of_cell, addresses_under }
 import ./src/grid
-import ./src/limits as limiting { LimitList }
-import ./src/listed as listing {
+import ./src/limits { LimitList }
+import ./src/spread { absorb, differ_in_sign, is_justified, is_spread_fairly }
+import ./src/sums { Sums, max_sum, sum_of_covered_cells, sum_under }
+import ./src/undo_list {
   cells_named, is_difference, is_first_flaw, is_reverted, is_well_formed, listed_cells,
 }
-import ./src/spread as spreading { absorb, differ_in_sign, is_justified, is_spread_fairly }
-import ./src/sums { Sums, max_sum, sum_of_listed_cells, sum_under }
 
 pub type Member = axis.Member
 pub type Axis = axis.Axis
 pub type AxisError = axis.AxisError
-pub type AddressError = addresses.AddressError
-pub type Limits = limiting.Limits
-pub type Spread = spreading.Spread
-pub type Refusal = spreading.Refusal
+pub type AddressError = address.AddressError
+pub type Limits = limits.Limits
+pub type Spread = spread.Spread
+pub type Refusal = spread.Refusal
 pub type Change = changes.Change
 pub type Changes = changes.Changes
-pub type MalformedChange = listing.MalformedChange
-pub type Flaw = listing.Flaw
+pub type MalformedChange = undo_list.MalformedChange
+pub type Flaw = undo_list.Flaw
 
 pub type Table { sums: Sums, locked: List<Bool>, floors: LimitList, ceilings: LimitList }
   claim @locked.size == @sums.cells.size
@@ -143,7 +144,7 @@ pub fn Table.cells(self, address: [Text]) -> List<Int> fails AddressError {
   // They add up to the total that's read there.
   claim if succeeds { result.sum() == @total(address) } by {
     subtotal = locate(@sums.axes, address)
-    sum_of_listed_cells(@sums.axes, @sums.cells, subtotal, grid.cells_under(@sums.axes, subtotal))
+    sum_of_covered_cells(@sums.axes, @sums.cells, subtotal, grid.cells_under(@sums.axes, subtotal))
   }
 
   @sums.values_of(@cells_under(address))
@@ -259,7 +260,7 @@ pub fn Table.write(edit self, address: [Text], total: i128, spread: Spread) -> C
 
   // Its cells are a list that `undo` can take.
   claim if succeeds { is_difference(old @sums, @sums, result.cells) } by {
-    listing.report_is_difference(old @sums, @sums, locate(@sums.axes, address), result)
+    undo_list.report_is_difference(old @sums, @sums, locate(@sums.axes, address), result)
   }
 
   subtotal = locate(@sums.axes, address)
@@ -350,7 +351,7 @@ pub fn Table.undo(edit self, write: Changes) -> Changes
 
   // Its cells are a list that can be undone in turn.
   claim if succeeds { is_difference(old @sums, @sums, result.cells) } by {
-    listing.report_is_difference(old @sums, @sums, none, result)
+    undo_list.report_is_difference(old @sums, @sums, none, result)
   }
 
   cells = listed_cells(@sums.axes, write.cells)
@@ -361,9 +362,9 @@ pub fn Table.undo(edit self, write: Changes) -> Changes
   values = write.cells.map(change => Int(change.before))
   @check_locks_and_limits(cells, values)
   snapshot = Snapshot(@sums.subtotals, grid.subtotals_around(@sums.axes, cells))
-  proof listing.addresses_read_their_cells(@sums, write.cells)
+  proof undo_list.addresses_read_their_cells(@sums, write.cells)
   @sums.set_each(cells, values)
-  proof listing.addresses_read_their_cells(@sums, write.cells)
+  proof undo_list.addresses_read_their_cells(@sums, write.cells)
   snapshot.changes(@sums.axes, none, @sums.subtotals)
 }
 
@@ -554,7 +555,7 @@ fn Table.cells_under(self, address: [Text]) -> List<Int> fails AddressError {
 
 fn Table.unlocked_under(self, subtotal: Int) -> List<Int> {
   proved require 0 <= subtotal < @sums.subtotals.size
-  claim axis.is_ascending_below(result, @locked.size)
+  claim is_ascending_below(result, @locked.size)
   claim every cell in 0..@locked.size {
     result.has(cell) == (grid.covers(@sums.axes, subtotal, cell) and not @locked[cell])
   }
@@ -628,7 +629,7 @@ proof fn reach_follows_the_unlocked_cells(table: Table, subtotal: Int) {
   claim highest == fixed + limits.sum(each => each.highest())
   claim -max_sum <= lowest <= table.sums.subtotals[subtotal] <= highest <= max_sum
 
-  sum_of_listed_cells(table.sums.axes, table.sums.cells, subtotal, under)
+  sum_of_covered_cells(table.sums.axes, table.sums.cells, subtotal, under)
   prove table.sums.values_of(free) == free.map(cell => table.sums.cells[cell])
   prove limits.sum(each => each.lowest()) == free.sum(cell => table.lowest_value(cell))
   prove limits.sum(each => each.highest()) == free.sum(cell => table.highest_value(cell))

@@ -3,13 +3,15 @@
 
 must only panic explicitly
 
+import ./ascending { is_ascending_below }
+
 // A position, or a group with all that's inside it. It's flattened as it's built, so no depth of
 // nesting needs recursion. Each group comes after the groups inside it.
-pub type Member { positions: List<Text>, groups: List<Group> }
+pub type Member { positions: List<Text>, groups: List<Span> }
   claim every group in @groups { group.first <= group.end <= @positions.size }
 
-// A group holds the positions in `first..end`.
-type Group { name: Text, first: Size, end: Size }
+// A name for the positions in `first..end`, which may be a group or a single position.
+type Span { name: Text, first: Size, end: Size }
 
 // What the caller described: a name, and the names of the positions that it stands for, in order.
 pub spec data Entry { name: Text, positions: List<Text> }
@@ -26,7 +28,7 @@ pub fn Member.group(name: Str, members: [Member]) -> Member {
   claim result.positions == positions_of(members)
   claim result.entries() == groups_of(members) + [Entry { name, positions: result.positions }]
 
-  var positions = List<Text>(), groups = List<Group>()
+  var positions = List<Text>(), groups = List<Span>()
   for at, member in members {
     invariant every group in groups { group.first <= group.end <= positions.size }
     invariant entries_of(groups, positions) == groups_of(members[..at])
@@ -40,11 +42,11 @@ pub fn Member.group(name: Str, members: [Member]) -> Member {
       // An inner group moves along by as much as its positions did, so it holds the same ones.
       prove positions[start + inner.first..start + inner.end]
         == member.positions[inner.first..inner.end]
-      groups.push(Group { name: inner.name, first: start + inner.first, end: start + inner.end })
+      groups.push(Span { name: inner.name, first: start + inner.first, end: start + inner.end })
     }
   }
 
-  groups.push(Group { name, first: 0, end: positions.size })
+  groups.push(Span { name, first: 0, end: positions.size })
   Member { positions, groups }
 }
 
@@ -62,11 +64,11 @@ spec fn positions_of(members: [Member]) -> [Text] { members.flat_map(member => m
 
 spec fn groups_of(members: [Member]) -> [Entry] { members.flat_map(member => member.entries()) }
 
-spec fn entries_of(groups: [Group], positions: [Text]) -> [Entry] {
-  groups.map(group => Entry {
-    name: group.name,
-    positions: if group.first <= group.end <= positions.size {
-      positions[group.first..group.end]
+spec fn entries_of(spans: [Span], positions: [Text]) -> [Entry] {
+  spans.map(span => Entry {
+    name: span.name,
+    positions: if span.first <= span.end <= positions.size {
+      positions[span.first..span.end]
     } else {
       []
     },
@@ -88,19 +90,20 @@ AxisError is Shown {
 pub type Axis {
   // The name of the group that holds the whole axis.
   pub readonly name: Text,
-  members: List<Group>,
+  // Each member's name and positions, by its number.
+  spans: List<Span>,
   numbers: Map<Text, Size>,
   // For each position, the members that include it.
   over: List<List<Int>>,
 }
-  claim 1 <= @over.size < @members.size
-  claim every member in @members { member.first <= member.end <= @over.size }
-  claim every name, number in @numbers { number < @members.size and @members[number].name == name }
-  claim every number, member in @members { @numbers.get(member.name) == number }
+  claim 1 <= @over.size < @spans.size
+  claim every span in @spans { span.first <= span.end <= @over.size }
+  claim every name, number in @numbers { number < @spans.size and @spans[number].name == name }
+  claim every number, span in @spans { @numbers.get(span.name) == number }
   claim every position in 0..@over.size {
-    @members[position].first == position and @members[position].end == position + 1
+    @spans[position].first == position and @spans[position].end == position + 1
   }
-  claim every position in 0..@over.size { lists_members_over(@over[position], @members, position) }
+  claim every position in 0..@over.size { lists_members_over(@over[position], @spans, position) }
 
 // `name` stands for the whole axis, as a group of all the members.
 pub fn Axis.new(name: Str, members: [Member]) -> Axis fails AxisError {
@@ -124,53 +127,48 @@ pub fn Axis.new(name: Str, members: [Member]) -> Axis fails AxisError {
   whole = Member.group(name, members)
   if whole.positions.is_empty() { fail :no_positions }
 
-  singles = List.filled_by(whole.positions.size, at => Group {
+  singles = List.filled_by(whole.positions.size, at => Span {
     name: whole.positions[at],
     first: at,
     end: at + 1,
   })
 
   all = singles + whole.groups
-  prove all.map(member => member.name) == names
-  Axis {
-    name,
-    numbers: number_names(all),
-    over: members_over_each(singles.size, all),
-    members: all,
-  }
+  prove all.map(span => span.name) == names
+  Axis { name, numbers: number_names(all), over: members_over_each(singles.size, all), spans: all }
 }
 
-fn number_names(members: [Group]) -> Map<Text, Size> fails AxisError {
+fn number_names(spans: [Span]) -> Map<Text, Size> fails AxisError {
   claim if succeeds {
-    every name, number in result { number < members.size and members[number].name == name }
+    every name, number in result { number < spans.size and spans[number].name == name }
   }
 
   claim if succeeds {
-    every number, member in members { result.get(member.name) == number }
+    every number, span in spans { result.get(span.name) == number }
   }
 
   claim if fails {
-    fails :duplicate_name(twice) and is_repeated(members.map(member => member.name), twice)
+    fails :duplicate_name(twice) and is_repeated(spans.map(span => span.name), twice)
   }
 
   var numbers = Map<Text, Size>()
-  for number, member in members {
-    invariant every name, n in numbers { n < number and members[n].name == name }
+  for number, span in spans {
+    invariant every name, n in numbers { n < number and spans[n].name == name }
 
-    if numbers.put(member.name, number) is not none { fail :duplicate_name(member.name) }
+    if numbers.put(span.name, number) is not none { fail :duplicate_name(span.name) }
   }
 
   numbers
 }
 
-fn members_over_each(position_count: Size, members: [Group]) -> List<List<Int>> {
-  proved require every member in members { member.first <= member.end <= position_count }
+fn members_over_each(position_count: Size, spans: [Span]) -> List<List<Int>> {
+  proved require every span in spans { span.first <= span.end <= position_count }
   claim result.size == position_count
-  claim every position in 0..result.size { lists_members_over(result[position], members, position) }
+  claim every position in 0..result.size { lists_members_over(result[position], spans, position) }
 
   var over = List.filled(position_count, List<Int>())
-  for number, member in members {
-    for position in member.first..member.end { over[position].push(number) }
+  for number, span in spans {
+    for position in span.first..span.end { over[position].push(number) }
   }
 
   over
@@ -178,7 +176,7 @@ fn members_over_each(position_count: Size, members: [Group]) -> List<List<Int>> 
 
 internal fn Axis.position_count(self) -> Size { @over.size }
 
-internal fn Axis.member_count(self) -> Size { @members.size }
+internal fn Axis.member_count(self) -> Size { @spans.size }
 
 internal fn Axis.find(self, name: Str) -> Size? {
   claim if result is some(member) { member < @member_count() and @name_of(member) == name }
@@ -190,7 +188,7 @@ internal fn Axis.find(self, name: Str) -> Size? {
 internal fn Axis.name_of(self, member: Size) -> Str {
   require member < @member_count()
 
-  @members[member].name
+  @spans[member].name
 }
 
 // Returns the positions that a member includes, in order.
@@ -198,9 +196,9 @@ internal fn Axis.positions_in(self, member: Size) -> List<Int> {
   require member < @member_count()
   claim is_ascending_below(result, @position_count())
   claim every position: Int { result.has(position) == @includes(member, position) }
-  claim result == @span(member)
+  claim result == @included_positions(member)
 
-  Group { first, end, .. } = @members[member]
+  Span { first, end, .. } = @spans[member]
   positions = List.filled_by(end - first, at => first + at)
   prove every position in first..end { positions[position - first] == position }
   positions
@@ -256,12 +254,10 @@ internal fn Axis.members_over_any(self, positions: [Int]) -> List<Int> {
 }
 
 // The names of the positions, in order.
-internal spec fn Axis.positions(self) -> [Text] {
-  @members[..@over.size].map(member => member.name)
-}
+internal spec fn Axis.positions(self) -> [Text] { @spans[..@over.size].map(span => span.name) }
 
 // What each member stands for, by its number.
-internal spec fn Axis.entries(self) -> [Entry] { entries_of(@members, @positions()) }
+internal spec fn Axis.entries(self) -> [Entry] { entries_of(@spans, @positions()) }
 
 internal spec fn Axis.has_name(self, name: Str) -> Bool {
   @entries().any(entry => entry.name == name)
@@ -269,7 +265,7 @@ internal spec fn Axis.has_name(self, name: Str) -> Bool {
 
 // The number of the member that has a name, if one does.
 internal spec fn Axis.number_of(self, name: Str) -> Int {
-  @members.find_where(member => member.name == name) else 0
+  @spans.find_where(span => span.name == name) else 0
 }
 
 // The names of the positions that a name stands for, in order.
@@ -279,11 +275,11 @@ internal spec fn Axis.positions_under(self, name: Str) -> [Text] {
 }
 
 // The numbers of the positions that a member includes, in order.
-internal spec fn Axis.span(self, member: Int) -> [Int] {
+internal spec fn Axis.included_positions(self, member: Int) -> [Int] {
   claim every position in result { 0 <= position < @position_count() }
 
-  group = @members.get(member) else return []
-  range_list(group.first, group.end)
+  span = @spans.get(member) else return []
+  range_list(span.first, span.end)
 }
 
 internal spec fn Axis.includes(self, member: Int, position: Int) -> Bool {
@@ -291,13 +287,7 @@ internal spec fn Axis.includes(self, member: Int, position: Int) -> Bool {
     0 <= member < @member_count() and 0 <= position < @position_count()
   }
 
-  holds(@members, member, position)
-}
-
-pub spec fn is_ascending_below(numbers: [Int], limit: Int) -> Bool {
-  every j in 0..numbers.size {
-    0 <= numbers[j] < limit and every i in 0..j { numbers[i] < numbers[j] }
-  }
+  holds(@spans, member, position)
 }
 
 spec fn is_repeated(names: [Text], name: Str) -> Bool {
@@ -306,17 +296,17 @@ spec fn is_repeated(names: [Text], name: Str) -> Bool {
   }
 }
 
-spec fn holds(members: [Group], member: Int, position: Int) -> Bool {
-  0 <= member < members.size and members[member].first <= position < members[member].end
+spec fn holds(spans: [Span], member: Int, position: Int) -> Bool {
+  0 <= member < spans.size and spans[member].first <= position < spans[member].end
 }
 
-spec fn lists_members_over(numbers: [Int], members: [Group], position: Int) -> Bool {
-  is_ascending_below(numbers, members.size)
-    and every member in 0..members.size { numbers.has(member) == holds(members, member, position) }
+spec fn lists_members_over(numbers: [Int], spans: [Span], position: Int) -> Bool {
+  is_ascending_below(numbers, spans.size)
+    and every member in 0..spans.size { numbers.has(member) == holds(spans, member, position) }
 }
 
-internal proof fn span_is_as_described(axis: Axis, member: Size) {
+internal proof fn included_positions_are_as_described(axis: Axis, member: Size) {
   require member < axis.member_count()
   claim axis.positions_under(axis.name_of(member))
-    == axis.span(member).map(position => axis.positions()[position])
+    == axis.included_positions(member).map(position => axis.positions()[position])
 }

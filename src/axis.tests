@@ -9,7 +9,7 @@ fn ragged() -> Axis {
 
 fn Axis.number(self, name: Str) -> Size { @find(name) else panic("no {name} on this axis") }
 
-fn Axis.names(self, members: [Int]) -> List<Text> { members.map(member => @members[member].name) }
+fn Axis.names(self, members: [Int]) -> List<Text> { members.map(member => @spans[member].name) }
 
 test "a member includes the positions inside it, at any depth" {
   axis = ragged()

@@ -3,7 +3,8 @@
 must only panic explicitly
 
 import ./address { address_of, is_named }
-import ./axis { Axis, is_ascending_below }
+import ./ascending { is_ascending_below }
+import ./axis { Axis }
 import ./grid
 
 pub data Change { address: List<Text>, before: i128, after: i128 }
@@ -12,8 +13,8 @@ pub data Change { address: List<Text>, before: i128, after: i128 }
 // written.
 pub data Changes { cells: List<Change> = [], totals: List<Change> = [] }
 
-// Holds the values of just those subtotals that a write could change, so that a small write to a
-// large table stays cheap.
+// Holds the values of just those subtotals that a write or an undo could change, so that a small
+// change to a large table stays cheap.
 pub type Snapshot {
   pub readonly watched: List<Int>,
   values: List<i128>,

@@ -2,7 +2,7 @@
 // stand for what the caller described. It has no code that runs.
 
 import ./address { is_known, is_named }
-import ./axis { Axis, span_is_as_described }
+import ./axis { Axis, included_positions_are_as_described }
 import ./grid { cell_count, cells_in_order, combined }
 
 // The addresses of the cells under an address: every mix of the positions that its names were
@@ -36,11 +36,11 @@ pub proof fn cells_are_as_described(axes: [Axis], subtotal: Int, address: [Text]
     rest = axes[..axes.size - 1]
     member = subtotal % axis.member_count()
     cells_are_as_described(rest, subtotal / axis.member_count(), address[..address.size - 1])
-    span_is_as_described(axis, member)
+    included_positions_are_as_described(axis, member)
     combining_mixes_names(
       axes,
       cells_in_order(rest, subtotal / axis.member_count()),
-      axis.span(member),
+      axis.included_positions(member),
     )
   }
 }

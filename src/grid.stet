@@ -6,7 +6,8 @@
 
 must only panic explicitly
 
-import ./axis { Axis, is_ascending_below }
+import ./ascending { is_ascending_below }
+import ./axis { Axis }
 
 // This is the most items that a list can have.
 const max_subtotals = 1 << 48
@@ -202,7 +203,7 @@ pub spec fn cells_in_order(axes: [Axis], subtotal: Int) -> [Int] {
 
   axis = axes.last() else return [0]
   outer = cells_in_order(axes[..axes.size - 1], subtotal / axis.member_count())
-  combined(outer, axis.span(subtotal % axis.member_count()), axis.position_count())
+  combined(outer, axis.included_positions(subtotal % axis.member_count()), axis.position_count())
 }
 
 pub spec fn combined(outer: [Int], digits: [Int], base: Int) -> [Int] {

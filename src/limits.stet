@@ -2,7 +2,7 @@
 
 must only panic explicitly
 
-import ./axis { is_ascending_below }
+import ./ascending { is_ascending_below }
 
 // A cell without a floor or a ceiling is limited by that end of an Int's range.
 pub data Limits { floor: Int? = none, ceiling: Int? = none }

@@ -2,7 +2,8 @@
 
 must only panic explicitly
 
-import ./axis { Axis, is_ascending_below }
+import ./ascending { is_ascending_below }
+import ./axis { Axis }
 import ./grid
 
 // No list of Ints adds up to more than this, so a subtotal always fits in an i128.
@@ -126,7 +127,7 @@ spec fn contribution(axes: [Axis], cells: [Int], subtotal: Int, cell: Int) -> In
 }
 
 // Adding up a list of the cells that a subtotal covers gives the same sum.
-pub proof fn sum_of_listed_cells(axes: [Axis], cells: [Int], subtotal: Int, listed: [Int]) {
+pub proof fn sum_of_covered_cells(axes: [Axis], cells: [Int], subtotal: Int, listed: [Int]) {
   require is_ascending_below(listed, cells.size)
   require every cell in 0..cells.size { listed.has(cell) == grid.covers(axes, subtotal, cell) }
   claim listed.map(cell => cells[cell]).sum() == sum_under(axes, cells, subtotal)
@@ -145,7 +146,7 @@ pub proof fn lone_cell_is_its_subtotal(sums: Sums, subtotal: Int) {
   claim 0 <= cell < sums.cells.size and sums.subtotals[subtotal] == sums.cells[cell]
 
   grid.covers_its_own_cell_alone(sums.axes, subtotal)
-  sum_of_listed_cells(sums.axes, sums.cells, subtotal, [cell])
+  sum_of_covered_cells(sums.axes, sums.cells, subtotal, [cell])
 }
 
 proof fn one_cell_changes(axes: [Axis], cells: [Int], subtotal: Int, cell: Int, value: Int) {

@@ -1,4 +1,4 @@
-// What each failure says. src/listed.tests has the wording of a MalformedChange.
+// What each failure says. src/undo_list.tests has the wording of a MalformedChange.
 
 import subtotals {
   AddressError, AxisError, CellBeyondLimit, LockedCell, Refusal, StaleChange, TooLarge,

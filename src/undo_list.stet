@@ -5,7 +5,8 @@ must only panic explicitly
 import ./address {
   AddressError, is_first_mistake, is_known, is_named, locate, name_leads_back, subtotal_named,
 }
-import ./axis { Axis, is_ascending_below }
+import ./ascending { is_ascending_below }
+import ./axis { Axis }
 import ./changes { Change, Changes, Outcome }
 import ./grid
 import ./sums { Sums, lone_cell_is_its_subtotal }
