@@ -13,12 +13,13 @@ must be proved
 import ./src/address { is_first_mistake, is_known, locate }
 import ./src/ascending { is_ascending_below }
 import ./src/axis
+import ./src/bounds { max_magnitude, max_sum }
 import ./src/changes { Outcome, Snapshot }
 import ./src/described { address_of_cell, addresses_under }
 import ./src/grid
 import ./src/limits { LimitList }
 import ./src/spread { absorb, differ_in_sign, is_justified, is_spread_fairly }
-import ./src/sums { Sums, max_sum, sum_of_covered_cells, sum_under }
+import ./src/sums { Sums, sum_of_covered_cells, sum_under }
 import ./src/undo_list {
   cells_named, is_difference, is_first_flaw, is_reverted, is_well_formed, listed_cells,
 }
@@ -104,6 +105,7 @@ StaleChange is Shown {
 
 // Every cell starts at 0, unlocked and without limits.
 pub fn Table.new(axes: [Axis]) -> Table fails TooLarge {
+  // This spells out README.md's limit on purpose, to check `max_subtotals`.
   claim succeeds == (grid.subtotal_count(axes) <= 1 << 48)
   claim if succeeds {
     identical(result.sums.axes, axes)
@@ -206,7 +208,7 @@ pub fn Table.write(edit self, address: [Text], total: i128, spread: Spread) -> C
   claim if succeeds { @total(address) == total } else { identical(self, old self) }
 
   // The unlocked cells under it get fair shares and no other cell moves, unless they can't absorb
-  // it.
+  // it. This spells out README.md's limit of 2^111 on purpose, to check `max_sum`.
   claim if locate(@sums.axes, address) returns subtotal {
     free = (old self).unlocked_under(subtotal)
     before = (old @sums).values_of(free)
@@ -594,7 +596,8 @@ spec fn Table.is_replaced(
   }
 }
 
-// The least that a write could make a cell.
+// The least that a write could make a cell, and then the most. These spell out the ends of the
+// 64-bit range on purpose, to check those in `Limits`.
 spec fn Table.lowest_value(self, cell: Int) -> Int {
   if not (0 <= cell < @locked.size) { return 0 }
   if @locked[cell] { @sums.cells[cell] } else { @floors.get(cell) else -(1 << 63) }
@@ -635,8 +638,8 @@ proof fn reach_follows_the_unlocked_cells(table: Table, subtotal: Int) {
   prove limits.sum(each => each.highest()) == free.sum(cell => table.highest_value(cell))
   only_unlocked_cells_differ(table, under, cell => table.lowest_value(cell))
   only_unlocked_cells_differ(table, under, cell => table.highest_value(cell))
-  sum_bounds(under, cell => table.lowest_value(cell), -(1 << 63), 1 << 63)
-  sum_bounds(under, cell => table.highest_value(cell), -(1 << 63), 1 << 63)
+  sum_bounds(under, cell => table.lowest_value(cell), -max_magnitude, max_magnitude)
+  sum_bounds(under, cell => table.highest_value(cell), -max_magnitude, max_magnitude)
   sum_le(under, cell => table.lowest_value(cell), cell => table.sums.cells[cell])
   sum_le(under, cell => table.sums.cells[cell], cell => table.highest_value(cell))
 }

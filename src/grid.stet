@@ -8,9 +8,7 @@ must only panic explicitly
 
 import ./ascending { is_ascending_below }
 import ./axis { Axis }
-
-// This is the most items that a list can have.
-const max_subtotals = 1 << 48
+import ./bounds { max_subtotals }
 
 // Each axis has two members or more, so a grid that fits has no more axes than this. That limits
 // the depth of every recursion over them.

@@ -3,11 +3,13 @@
 must only panic explicitly
 
 import ./ascending { is_ascending_below }
+import ./bounds { max_subtotals }
 
 // A cell without a floor or a ceiling is limited by that end of an Int's range.
 pub data Limits { floor: Int? = none, ceiling: Int? = none }
 
 pub fn Limits.lowest(self) -> Int {
+  // The claims here spell out the ends of the 64-bit range on purpose, to check the code's.
   claim result == (@floor else -(1 << 63))
 
   @floor else Int.min_value()
@@ -42,7 +44,7 @@ pub fn LimitList.get(self, cell: Int) -> Int? {
 }
 
 pub fn LimitList.set_each(edit self, cells: [Int], limit: Int) {
-  proved require is_ascending_below(cells, 1 << 48)
+  proved require is_ascending_below(cells, max_subtotals)
   claim every cell: Int {
     @get(cell) == if cells.has(cell) { limit } else { (old self).get(cell) }
   }

@@ -3,9 +3,10 @@
 must only panic explicitly
 
 import big { Integer }
+import ./bounds { max_move }
 
 // No two Ints are this far apart, so no cell could absorb a larger share.
-const max_share: i128 = 0x1_0000_0000_0000_0000
+const max_share: i128 = max_move + 1
 
 // Rounding can take a share one unit past the limit.
 pub type Share = i128 where -max_share - 1 <= it <= max_share + 1

@@ -2,6 +2,7 @@
 
 must only panic explicitly
 
+import ./bounds { max_move }
 import ./limits { Limits }
 import ./shares { Share, divide, fair_shares_are_unique, is_fair, is_too_large }
 import ./stops { Room, Weight, divide_within, is_fair_within, usable_room, zeroed }
@@ -258,6 +259,6 @@ proof fn no_cell_absorbs_a_huge_share(values: [Int], limits: [Limits], amount: I
   require any value in values { is_too_large(amount, value, values.sum()) }
 
   claim every after: List<Int> { not is_scaled(values, limits, amount, after) } by {
-    prove every gain in gains(values, after) { -(1 << 64) < gain < 1 << 64 }
+    prove every gain in gains(values, after) { -max_move <= gain <= max_move }
   }
 }

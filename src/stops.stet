@@ -4,13 +4,14 @@
 must only panic explicitly
 
 import big { Integer }
+import ./bounds { max_magnitude, max_move }
 import ./shares { Share, is_fair, is_too_large, largest_remainder }
 
 // How far a cell can move, which is at most from one end of an Int's range to the other.
-pub type Room = i128 where 0 <= it <= 0xffff_ffff_ffff_ffff
+pub type Room = i128 where 0 <= it <= max_move
 
-// The size of an Int.
-pub type Weight = i128 where 0 <= it <= 0x8000_0000_0000_0000
+// A cell's distance from zero.
+pub type Weight = i128 where 0 <= it <= max_magnitude
 
 // Divides an amount in proportion to the weights. A weight of zero gets nothing, so the others have
 // to have room for it all.

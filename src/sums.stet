@@ -4,10 +4,8 @@ must only panic explicitly
 
 import ./ascending { is_ascending_below }
 import ./axis { Axis }
+import ./bounds { max_magnitude, max_subtotals, max_sum }
 import ./grid
-
-// No list of Ints adds up to more than this, so a subtotal always fits in an i128.
-pub const max_sum: i128 = 0x8000_0000_0000_0000_0000_0000_0000
 
 pub type Sums {
   pub readonly axes: List<Axis>,
@@ -165,13 +163,14 @@ proof fn one_cell_changes(axes: [Axis], cells: [Int], subtotal: Int, cell: Int, 
 }
 
 proof fn sums_are_bounded(axes: [Axis], cells: [Int], subtotal: Int) {
-  require cells.size <= 1 << 48, every value in cells { -(1 << 63) <= value <= 1 << 63 }
+  require cells.size <= max_subtotals
+  require every value in cells { -max_magnitude <= value <= max_magnitude }
   claim -max_sum <= sum_under(axes, cells, subtotal) <= max_sum
 
   sum_bounds(
     range_list(0, cells.size),
     cell => contribution(axes, cells, subtotal, cell),
-    -(1 << 63),
-    1 << 63,
+    -max_magnitude,
+    max_magnitude,
   )
 }

@@ -121,6 +121,7 @@ spec fn is_to_a_cell(axes: [Axis], change: Change) -> Bool {
     and grid.has_only_positions(axes, subtotal_named(axes, change.address))
 }
 
+// This spells out the 64-bit range on purpose, to check the code's `Int.of`.
 spec fn has_values_that_fit(change: Change) -> Bool {
   -(1 << 63) <= change.before < 1 << 63 and -(1 << 63) <= change.after < 1 << 63
 }
