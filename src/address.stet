@@ -30,8 +30,8 @@ pub fn locate(axes: [Axis], address: [Text]) -> Int fails AddressError {
   claim every named: Int {
     if is_named(axes, named, address) { succeeds and result == named }
   } by {
-    named_is_known(axes, named, address)
-    if succeeds { names_one_subtotal(axes, named, result, address) }
+    name_leads_back(axes, named, address)
+    if succeeds { name_leads_back(axes, result, address) }
   }
 
   if address.size != axes.size { fail :wrong_length(address.size, axes.size) }
@@ -107,34 +107,6 @@ pub proof fn name_leads_back(axes: [Axis], subtotal: Int, address: [Text]) {
     name_leads_back(
       axes[..axes.size - 1],
       subtotal / axis.member_count(),
-      address[..address.size - 1],
-    )
-  }
-}
-
-proof fn named_is_known(axes: [Axis], subtotal: Int, address: [Text]) {
-  require is_named(axes, subtotal, address)
-  claim is_known(axes, address)
-
-  if axes.last() is some(axis) {
-    named_is_known(
-      axes[..axes.size - 1],
-      subtotal / axis.member_count(),
-      address[..address.size - 1],
-    )
-  }
-}
-
-proof fn names_one_subtotal(axes: [Axis], one: Int, other: Int, address: [Text]) {
-  require is_named(axes, one, address), is_named(axes, other, address)
-  claim one == other
-
-  if axes.last() is some(axis) {
-    members = axis.member_count()
-    names_one_subtotal(
-      axes[..axes.size - 1],
-      one / members,
-      other / members,
       address[..address.size - 1],
     )
   }
