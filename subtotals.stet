@@ -3,6 +3,8 @@
 //
 // An address has one name for each axis, in the table's order. If all of them are positions it
 // names a cell, and otherwise the total of every cell inside its groups.
+//
+// This file has the calls and their claims. Their helpers, spec functions and lemmas are in table/.
 
 pub module
 
@@ -16,6 +18,7 @@ import ./src/axis
 import ./src/bounds { max_magnitude, max_sum }
 import ./src/changes { Outcome, Snapshot }
 import ./src/described { address_of_cell, addresses_under }
+import ./src/failures
 import ./src/grid
 import ./src/limits { LimitList }
 import ./src/spread { absorb, differ_in_sign, is_justified, is_spread_fairly }
@@ -23,6 +26,8 @@ import ./src/sums { Sums, sum_of_covered_cells, sum_under }
 import ./src/undo_list {
   cells_named, is_difference, is_first_flaw, is_reverted, is_well_formed, listed_cells,
 }
+
+part table/helpers, table/specs, table/lemmas
 
 pub type Member = axis.Member
 pub type Axis = axis.Axis
@@ -35,6 +40,12 @@ pub type Change = changes.Change
 pub type Changes = changes.Changes
 pub type MalformedChange = undo_list.MalformedChange
 pub type Flaw = undo_list.Flaw
+pub type TooLarge = failures.TooLarge
+pub type WrongCount = failures.WrongCount
+pub type LockedCell = failures.LockedCell
+pub type ValueBeyondLimit = failures.ValueBeyondLimit
+pub type CellBeyondLimit = failures.CellBeyondLimit
+pub type StaleChange = failures.StaleChange
 
 pub type Table { sums: Sums, locked: List<Bool>, floors: LimitList, ceilings: LimitList }
   claim @locked.size == @sums.cells.size
@@ -57,51 +68,6 @@ pub type Table { sums: Sums, locked: List<Bool>, floors: LimitList, ceilings: Li
 
 // The lowest and the highest total that an address can have, given its locks and limits.
 pub data Reach { lowest: i128, highest: i128 }
-
-// The axes make more than 2^48 cells and totals, which no list can hold.
-pub data TooLarge {}
-
-TooLarge is Shown {
-  fn text(self) -> Text { "a table can't have more than 2^48 cells and totals" }
-}
-
-pub data WrongCount { values: Size, cells: Size }
-
-WrongCount is Shown {
-  fn text(self) -> Text {
-    "{@values.with_noun("value", "values")} can't fill {@cells.with_noun("cell", "cells")}"
-  }
-}
-
-// The value at this index would have changed a locked cell.
-pub data LockedCell { index: Size }
-
-LockedCell is Shown {
-  fn text(self) -> Text { "the value at index {@index} would change a locked cell" }
-}
-
-// The value at this index is below its cell's floor, or above its ceiling.
-pub data ValueBeyondLimit { index: Size }
-
-ValueBeyondLimit is Shown {
-  fn text(self) -> Text { "the value at index {@index} is beyond its cell's limits" }
-}
-
-// The cell at this index is below the floor that was asked for, or above the ceiling.
-pub data CellBeyondLimit { index: Size }
-
-CellBeyondLimit is Shown {
-  fn text(self) -> Text { "the cell at index {@index} is already beyond the new limit" }
-}
-
-// The cell at this index of a list of changes no longer holds the value that the write gave it.
-pub data StaleChange { index: Size }
-
-StaleChange is Shown {
-  fn text(self) -> Text {
-    "the cell at index {@index} no longer holds the value that the write gave it"
-  }
-}
 
 // Every cell starts at 0, unlocked and without limits.
 pub fn Table.new(axes: [Axis]) -> Table fails TooLarge {
@@ -531,173 +497,4 @@ pub fn Table.reach(self, address: [Text]) -> Reach fails AddressError {
       cell => i128(if @locked[cell] { @sums.cells[cell] } else { @limits_of(cell).highest() })
     ),
   }
-}
-
-// Fails unless each of the cells may be given its value.
-fn Table.check_locks_and_limits(self, cells: [Int], values: [Int])
-    fails LockedCell | ValueBeyondLimit {
-  proved require values.size == cells.size and every cell in cells { 0 <= cell < @locked.size }
-
-  for index, cell in cells {
-    if @locked[cell] and values[index] != @sums.cells[cell] { fail LockedCell { index } }
-  }
-
-  for index, cell in cells {
-    if not @limits_of(cell).allows(values[index]) { fail ValueBeyondLimit { index } }
-  }
-}
-
-fn Table.limits_of(self, cell: Int) -> Limits {
-  Limits { floor: @floors.get(cell), ceiling: @ceilings.get(cell) }
-}
-
-fn Table.cells_under(self, address: [Text]) -> List<Int> fails AddressError {
-  grid.cells_under(@sums.axes, locate(@sums.axes, address))
-}
-
-fn Table.unlocked_under(self, subtotal: Int) -> List<Int> {
-  proved require 0 <= subtotal < @sums.subtotals.size
-  claim is_ascending_below(result, @locked.size)
-  claim every cell in 0..@locked.size {
-    result.has(cell) == (grid.covers(@sums.axes, subtotal, cell) and not @locked[cell])
-  }
-
-  grid.cells_under(@sums.axes, subtotal).filter(cell => not @locked[cell])
-}
-
-fn set_locks(edit locked: List<Bool>, cells: [Int], is_locked: Bool) {
-  proved require every cell in cells { 0 <= cell < locked.size }
-  claim locked.size == old locked.size
-  claim every cell in 0..locked.size {
-    locked[cell] == if cells.has(cell) { is_locked } else { (old locked)[cell] }
-  }
-
-  for cell in cells { locked[cell] = is_locked }
-}
-
-// The cells under a subtotal have this lock, and the others have the one that they had before.
-spec fn Table.has_locks(self, before: [Bool], subtotal: Int, is_locked: Bool) -> Bool {
-  before.size == @locked.size and every cell, was_locked in before {
-    @locked[cell] == if grid.covers(@sums.axes, subtotal, cell) { is_locked } else { was_locked }
-  }
-}
-
-// The cells under a subtotal have this limit, and the others have the one that they had before.
-spec fn Table.is_replaced(
-  self,
-  before: LimitList,
-  after: LimitList,
-  subtotal: Int,
-  limit: Int?,
-) -> Bool {
-  every cell in 0..@sums.cells.size {
-    after.get(cell)
-      == if grid.covers(@sums.axes, subtotal, cell) { limit } else { before.get(cell) }
-  }
-}
-
-// The least that a write could make a cell, and then the most. These spell out the ends of the
-// 64-bit range on purpose, to check those in `Limits`.
-spec fn Table.lowest_value(self, cell: Int) -> Int {
-  if not (0 <= cell < @locked.size) { return 0 }
-  if @locked[cell] { @sums.cells[cell] } else { @floors.get(cell) else -(1 << 63) }
-}
-
-spec fn Table.highest_value(self, cell: Int) -> Int {
-  if not (0 <= cell < @locked.size) { return 0 }
-  if @locked[cell] { @sums.cells[cell] } else { @ceilings.get(cell) else (1 << 63) - 1 }
-}
-
-// Whether a cell is locked at some other value.
-spec fn Table.forbids(self, cell: Int, value: Int) -> Bool {
-  @locked.get(cell) == true and @sums.cells.get(cell) != value
-}
-
-// Whether the table's cells could add up to a total, if they were all free to take any value.
-spec fn Table.could_hold(self, total: Int) -> Bool {
-  @sums.cells.size * Int.min_value() <= total <= @sums.cells.size * Int.max_value()
-}
-
-// A total can fall as far as its unlocked cells can, and rise as far too.
-proof fn reach_follows_the_unlocked_cells(table: Table, subtotal: Int) {
-  require 0 <= subtotal < table.sums.subtotals.size
-
-  spec under = grid.cells_under(table.sums.axes, subtotal)
-  spec free = table.unlocked_under(subtotal)
-  spec limits = free.map(cell => table.limits_of(cell))
-  spec fixed = table.sums.subtotals[subtotal] - table.sums.values_of(free).sum()
-  spec lowest = under.sum(cell => table.lowest_value(cell))
-  spec highest = under.sum(cell => table.highest_value(cell))
-  claim lowest == fixed + limits.sum(each => each.lowest())
-  claim highest == fixed + limits.sum(each => each.highest())
-  claim -max_sum <= lowest <= table.sums.subtotals[subtotal] <= highest <= max_sum
-
-  sum_of_covered_cells(table.sums.axes, table.sums.cells, subtotal, under)
-  prove table.sums.values_of(free) == free.map(cell => table.sums.cells[cell])
-  prove limits.sum(each => each.lowest()) == free.sum(cell => table.lowest_value(cell))
-  prove limits.sum(each => each.highest()) == free.sum(cell => table.highest_value(cell))
-  only_unlocked_cells_differ(table, under, cell => table.lowest_value(cell))
-  only_unlocked_cells_differ(table, under, cell => table.highest_value(cell))
-  sum_bounds(under, cell => table.lowest_value(cell), -max_magnitude, max_magnitude)
-  sum_bounds(under, cell => table.highest_value(cell), -max_magnitude, max_magnitude)
-  sum_le(under, cell => table.lowest_value(cell), cell => table.sums.cells[cell])
-  sum_le(under, cell => table.sums.cells[cell], cell => table.highest_value(cell))
-}
-
-proof fn only_unlocked_cells_differ(table: Table, cells: [Int], moved: fn(Int) -> Int) {
-  require every cell in cells {
-    0 <= cell < table.locked.size
-      and if table.locked[cell] { moved(cell) == table.sums.cells[cell] }
-  }
-
-  spec free = cells.filter(cell => not table.locked[cell])
-  claim cells.sum(moved) - cells.sum(cell => table.sums.cells[cell])
-    == free.sum(moved) - free.sum(cell => table.sums.cells[cell])
-
-  if cells.size > 0 {
-    only_unlocked_cells_differ(table, cells[..cells.size - 1], moved)
-  }
-}
-
-// Reverting the difference between two tables gives the first one's cells, and so its totals too.
-internal proof fn reverting_restores(start: Table, changed: Table, end: Table, list: Changes) {
-  require identical(start.sums.axes, changed.sums.axes), identical(start.sums.axes, end.sums.axes)
-  require is_difference(start.sums, changed.sums, list.cells)
-  require is_reverted(changed.sums, end.sums, list.cells)
-  claim identical(start.sums, end.sums)
-
-  prove every cell, value in end.sums.cells { start.sums.cells[cell] == value }
-  prove start.sums.cells == end.sums.cells
-  prove start.sums.subtotals == end.sums.subtotals
-}
-
-// The values that `cells` returns are those of the cells that the caller described, each read by
-// its own address.
-pub proof fn cells_are_those_described(table: Table, address: [Text]) {
-  spec axes = table.sums.axes
-
-  require is_known(axes, address)
-
-  spec under = addresses_under(axes, address)
-  claim table.cells(address).size == under.size
-  claim every cell: List<Text> {
-    every i in 0..under.size {
-      if cell == under[i] { table.cells(cell) == [table.cells(address)[i]] }
-    }
-  }
-
-  subtotal = locate(axes, address)
-  described.cells_are_as_described(axes, subtotal, address)
-  listed = grid.cells_in_order(axes, subtotal)
-  prove under == listed.map(cell => address_of_cell(axes, cell))
-  prove every own: List<Text> {
-    every cell in listed {
-      if own == address_of_cell(axes, cell) { table.cells(own) == [table.sums.cells[cell]] }
-    }
-  } by {
-    described.cell_is_known(axes, cell)
-    described.cell_stands_alone(axes, cell, locate(axes, own))
-  }
-
-  prove table.cells(address) == listed.map(cell => table.sums.cells[cell])
 }

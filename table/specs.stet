@@ -1,0 +1,47 @@
+// The terms that the claims in subtotals.stet are written in. None of this runs. Some of it looks
+// like the code that it checks, and has to stay apart from that, or one slip could change both.
+
+part of subtotals
+
+// The cells under a subtotal have this lock, and the others have the one that they had before.
+spec fn Table.has_locks(self, before: [Bool], subtotal: Int, is_locked: Bool) -> Bool {
+  before.size == @locked.size and every cell, was_locked in before {
+    @locked[cell] == if grid.covers(@sums.axes, subtotal, cell) { is_locked } else { was_locked }
+  }
+}
+
+// The cells under a subtotal have this limit, and the others have the one that they had before.
+spec fn Table.is_replaced(
+  self,
+  before: LimitList,
+  after: LimitList,
+  subtotal: Int,
+  limit: Int?,
+) -> Bool {
+  every cell in 0..@sums.cells.size {
+    after.get(cell)
+      == if grid.covers(@sums.axes, subtotal, cell) { limit } else { before.get(cell) }
+  }
+}
+
+// The least that a write could make a cell, and then the most. These spell out the ends of the
+// 64-bit range on purpose, to check those in `Limits`.
+spec fn Table.lowest_value(self, cell: Int) -> Int {
+  if not (0 <= cell < @locked.size) { return 0 }
+  if @locked[cell] { @sums.cells[cell] } else { @floors.get(cell) else -(1 << 63) }
+}
+
+spec fn Table.highest_value(self, cell: Int) -> Int {
+  if not (0 <= cell < @locked.size) { return 0 }
+  if @locked[cell] { @sums.cells[cell] } else { @ceilings.get(cell) else (1 << 63) - 1 }
+}
+
+// Whether a cell is locked at some other value.
+spec fn Table.forbids(self, cell: Int, value: Int) -> Bool {
+  @locked.get(cell) == true and @sums.cells.get(cell) != value
+}
+
+// Whether the table's cells could add up to a total, if they were all free to take any value.
+spec fn Table.could_hold(self, total: Int) -> Bool {
+  @sums.cells.size * Int.min_value() <= total <= @sums.cells.size * Int.max_value()
+}
