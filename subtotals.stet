@@ -141,16 +141,10 @@ pub fn Table.fill(edit self, address: [Text], values: [Int])
     under = grid.cells_under(@sums.axes, subtotal)
     if values.size != under.size {
       fails WrongCount(count) and count.values == values.size and count.cells == under.size
-    } else if any i, cell in under { (old self).forbids(cell, values[i]) } {
-      fails LockedCell(first)
-        and first.index < under.size
-        and (old self).forbids(under[first.index], values[first.index])
-        and every i in 0..first.index { not (old self).forbids(under[i], values[i]) }
-    } else if any i, cell in under { not @limits_of(cell).allows(values[i]) } {
-      fails ValueBeyondLimit(first)
-        and first.index < under.size
-        and not @limits_of(under[first.index]).allows(values[first.index])
-        and every i in 0..first.index { @limits_of(under[i]).allows(values[i]) }
+    } else if (old self).first_locked(under, values) is some(first) {
+      fails LockedCell(locked) and locked.index == first
+    } else if @first_beyond_limits(under, values) is some(first) {
+      fails ValueBeyondLimit(beyond) and beyond.index == first
     } else {
       succeeds
     }
@@ -251,8 +245,6 @@ pub fn Table.write(edit self, address: [Text], total: i128, spread: Spread) -> C
 // that are listed. Returns the cells and all the totals that changed, so undoing that is a redo.
 pub fn Table.undo(edit self, write: Changes) -> Changes
     fails MalformedChange | StaleChange | LockedCell | ValueBeyondLimit {
-  spec listed = cells_named((old @sums).axes, write.cells)
-
   claim (fails MalformedChange) == not is_well_formed(@sums.axes, write.cells)
   claim if fails MalformedChange(malformed) { is_first_flaw(malformed, @sums.axes, write.cells) }
 
@@ -280,21 +272,14 @@ pub fn Table.undo(edit self, write: Changes) -> Changes
   // A well-formed list is only refused for the first cell that holds another value now, or else for
   // the first that's locked and would change, or else for the first that would pass a limit.
   claim if is_well_formed(@sums.axes, write.cells) {
-    if any i, cell in listed { (old @sums.cells)[cell] != write.cells[i].after } {
-      fails StaleChange(first)
-        and first.index < listed.size
-        and (old @sums.cells)[listed[first.index]] != write.cells[first.index].after
-        and every i in 0..first.index { (old @sums.cells)[listed[i]] == write.cells[i].after }
-    } else if any i, cell in listed { (old self).forbids(cell, write.cells[i].before) } {
-      fails LockedCell(first)
-        and first.index < listed.size
-        and (old self).forbids(listed[first.index], write.cells[first.index].before)
-        and every i in 0..first.index { not (old self).forbids(listed[i], write.cells[i].before) }
-    } else if any i, cell in listed { not @limits_of(cell).allows(Int(write.cells[i].before)) } {
-      fails ValueBeyondLimit(first)
-        and first.index < listed.size
-        and not @limits_of(listed[first.index]).allows(Int(write.cells[first.index].before))
-        and every i in 0..first.index { @limits_of(listed[i]).allows(Int(write.cells[i].before)) }
+    listed = cells_named(@sums.axes, write.cells)
+    befores = write.cells.map(change => change.before)
+    if (old self).first_stale(listed, write.cells) is some(first) {
+      fails StaleChange(stale) and stale.index == first
+    } else if (old self).first_locked(listed, befores) is some(first) {
+      fails LockedCell(locked) and locked.index == first
+    } else if @first_beyond_limits(listed, befores) is some(first) {
+      fails ValueBeyondLimit(beyond) and beyond.index == first
     } else {
       succeeds
     }
@@ -323,11 +308,9 @@ pub fn Table.undo(edit self, write: Changes) -> Changes
   }
 
   cells = listed_cells(@sums.axes, write.cells)
-  for index, cell in cells {
-    if @sums.cells[cell] != write.cells[index].after { fail StaleChange { index } }
-  }
-
+  @check_not_stale(cells, write.cells)
   values = write.cells.map(change => Int(change.before))
+  prove values == write.cells.map(change => change.before)
   @check_locks_and_limits(cells, values)
   snapshot = Snapshot(@sums.subtotals, grid.subtotals_around(@sums.axes, cells))
   proof undo_list.addresses_read_their_cells(@sums, write.cells)

@@ -2,10 +2,31 @@
 
 part of subtotals
 
+// Fails unless each of the cells still holds the value that its change gave it.
+fn Table.check_not_stale(self, cells: [Int], changes: [Change]) fails StaleChange {
+  proved require changes.size == cells.size and every cell in cells { 0 <= cell < @sums.cells.size }
+  claim if @first_stale(cells, changes) is some(first) {
+    fails StaleChange(stale) and stale.index == first
+  } else {
+    succeeds
+  }
+
+  for index, cell in cells {
+    if @sums.cells[cell] != changes[index].after { fail StaleChange { index } }
+  }
+}
+
 // Fails unless each of the cells may be given its value.
 fn Table.check_locks_and_limits(self, cells: [Int], values: [Int])
     fails LockedCell | ValueBeyondLimit {
   proved require values.size == cells.size and every cell in cells { 0 <= cell < @locked.size }
+  claim if @first_locked(cells, values) is some(first) {
+    fails LockedCell(locked) and locked.index == first
+  } else if @first_beyond_limits(cells, values) is some(first) {
+    fails ValueBeyondLimit(beyond) and beyond.index == first
+  } else {
+    succeeds
+  }
 
   for index, cell in cells {
     if @locked[cell] and values[index] != @sums.cells[cell] { fail LockedCell { index } }

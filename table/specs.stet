@@ -36,6 +36,29 @@ spec fn Table.highest_value(self, cell: Int) -> Int {
   if @locked[cell] { @sums.cells[cell] } else { @ceilings.get(cell) else (1 << 63) - 1 }
 }
 
+// The index of the first cell that doesn't hold its change's `after`.
+spec fn Table.first_stale(self, cells: [Int], changes: [Change]) -> Int? {
+  range_list(0, min(cells.size, changes.size))
+    .find_where(i => @sums.cells.get(cells[i]) != changes[i].after)
+}
+
+// The index of the first value that would change a locked cell.
+spec fn Table.first_locked(self, cells: [Int], values: [Int]) -> Int? {
+  range_list(0, min(cells.size, values.size)).find_where(i => @forbids(cells[i], values[i]))
+}
+
+// The index of the first value that's beyond its cell's limits.
+spec fn Table.first_beyond_limits(self, cells: [Int], values: [Int]) -> Int? {
+  range_list(0, min(cells.size, values.size))
+    .find_where(i => @is_beyond_limits(cells[i], values[i]))
+}
+
+spec fn Table.is_beyond_limits(self, cell: Int, value: Int) -> Bool {
+  if not (0 <= cell < @sums.cells.size) { return false }
+  (@floors.get(cell) is some(floor) and value < floor)
+    or (@ceilings.get(cell) is some(ceiling) and value > ceiling)
+}
+
 // Whether a cell is locked at some other value.
 spec fn Table.forbids(self, cell: Int, value: Int) -> Bool {
   @locked.get(cell) == true and @sums.cells.get(cell) != value
