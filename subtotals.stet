@@ -202,26 +202,10 @@ pub fn Table.write(edit self, address: [Text], total: i128, spread: Spread) -> C
     }
   }
 
-  // It returns all that changed, and nothing else.
+  // It returns all that changed, apart from the total that was written.
   claim if succeeds {
-    written = locate(@sums.axes, address)
-    Outcome {
-      axes: @sums.axes,
-      written,
-      before: old @sums.subtotals,
-      after: @sums.subtotals,
-    }.is_reported_by(result)
-  }
-
-  // Each change can be read at its address.
-  claim if succeeds {
-    every change in result.cells + result.totals {
-      (old self).total(change.address) == change.before and @total(change.address) == change.after
-    }
-  }
-
-  // Its cells are a list that `undo` can take.
-  claim if succeeds { is_difference(old @sums, @sums, result.cells) } by {
+    @is_reported_by(result, old self, written: locate(@sums.axes, address))
+  } by {
     undo_list.report_is_difference(old @sums, @sums, locate(@sums.axes, address), result)
   }
 
@@ -285,25 +269,8 @@ pub fn Table.undo(edit self, write: Changes) -> Changes
     }
   }
 
-  // It returns all that changed, and nothing else.
-  claim if succeeds {
-    Outcome {
-      axes: @sums.axes,
-      written: none,
-      before: old @sums.subtotals,
-      after: @sums.subtotals,
-    }.is_reported_by(result)
-  }
-
-  // Each change can be read at its address.
-  claim if succeeds {
-    every change in result.cells + result.totals {
-      (old self).total(change.address) == change.before and @total(change.address) == change.after
-    }
-  }
-
-  // Its cells are a list that can be undone in turn.
-  claim if succeeds { is_difference(old @sums, @sums, result.cells) } by {
+  // It returns all that changed.
+  claim if succeeds { @is_reported_by(result, old self, written: none) } by {
     undo_list.report_is_difference(old @sums, @sums, none, result)
   }
 

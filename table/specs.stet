@@ -36,6 +36,28 @@ spec fn Table.highest_value(self, cell: Int) -> Int {
   if @locked[cell] { @sums.cells[cell] } else { @ceilings.get(cell) else (1 << 63) - 1 }
 }
 
+// Whether a report has all that has changed since `start`, apart from a total that was written, and
+// nothing else. Each change can be read at its address, and the cells are a list that `undo` takes.
+spec fn Table.is_reported_by(self, report: Changes, start: Table, written: Int?) -> Bool {
+  outcome = Outcome {
+    axes: @sums.axes,
+    written,
+    before: start.sums.subtotals,
+    after: @sums.subtotals,
+  }
+
+  outcome.is_reported_by(report)
+    and (every change in report.cells + report.totals {
+      start.reads(change.address, change.before) and @reads(change.address, change.after)
+    })
+    and is_difference(start.sums, @sums, report.cells)
+}
+
+// Whether `total` succeeds at an address, and gives this value.
+spec fn Table.reads(self, address: [Text], value: Int) -> Bool {
+  @total(address) returns total and total == value
+}
+
 // The index of the first cell that doesn't hold its change's `after`.
 spec fn Table.first_stale(self, cells: [Int], changes: [Change]) -> Int? {
   range_list(0, min(cells.size, changes.size))
