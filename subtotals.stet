@@ -23,9 +23,7 @@ import ./src/grid
 import ./src/limits { LimitList }
 import ./src/spread { absorb, differ_in_sign, is_justified, is_spread_fairly }
 import ./src/sums { Sums, sum_of_covered_cells, sum_under }
-import ./src/undo_list {
-  cells_named, is_difference, is_first_flaw, is_reverted, is_well_formed, listed_cells,
-}
+import ./src/undo_list { cells_named, is_difference, is_first_flaw, is_well_formed, listed_cells }
 
 part table/helpers, table/specs, table/lemmas
 
@@ -232,26 +230,8 @@ pub fn Table.undo(edit self, write: Changes) -> Changes
   claim (fails MalformedChange) == not is_well_formed(@sums.axes, write.cells)
   claim if fails MalformedChange(malformed) { is_first_flaw(malformed, @sums.axes, write.cells) }
 
-  // Each listed cell goes back, and none had been given another value. Or else nothing has changed.
-  claim if succeeds {
-    every change in write.cells {
-      (old self).total(change.address) == change.after and @total(change.address) == change.before
-    }
-  } else {
-    identical(self, old self)
-  }
-
-  // No other cell moves.
-  claim if succeeds {
-    every cell, value in old @sums.cells {
-      @sums.cells[cell] == value or any change in write.cells {
-        grid.covers(@sums.axes, locate(@sums.axes, change.address), cell)
-      }
-    }
-  }
-
-  // The same two rules hold of the cells by their numbers, which is what proved.stet works from.
-  claim if succeeds { is_reverted(old @sums, @sums, write.cells) }
+  // The listed cells go back and no other moves, or else nothing has changed.
+  claim if succeeds { @has_reverted(write.cells, old self) } else { identical(self, old self) }
 
   // A well-formed list is only refused for the first cell that holds another value now, or else for
   // the first that's locked and would change, or else for the first that would pass a limit.
@@ -280,6 +260,9 @@ pub fn Table.undo(edit self, write: Changes) -> Changes
   prove values == write.cells.map(change => change.before)
   @check_locks_and_limits(cells, values)
   snapshot = Snapshot(@sums.subtotals, grid.subtotals_around(@sums.axes, cells))
+
+  // The claims read each cell by its address, and the code by its number. The lemma ties those
+  // together for one state of the table, so it's needed both before the change and after it.
   proof undo_list.addresses_read_their_cells(@sums, write.cells)
   @sums.set_each(cells, values)
   proof undo_list.addresses_read_their_cells(@sums, write.cells)

@@ -146,21 +146,14 @@ pub spec fn is_difference(before: Sums, after: Sums, changes: [Change]) -> Bool 
     and every cell, value in after.cells { cells.has(cell) or before.cells.get(cell) == value }
 }
 
-// Whether each listed cell has gone back to its `before`, and no other has moved.
-pub spec fn is_reverted(before: Sums, after: Sums, changes: [Change]) -> Bool {
-  cells = cells_named(after.axes, changes)
-  (every i, cell in cells { after.cells.get(cell) == changes[i].before })
-    and every cell, value in after.cells { cells.has(cell) or before.cells.get(cell) == value }
-}
-
-// Each entry's address leads to a subtotal that covers its cell, and has that cell's value.
+// Each entry's address leads to a subtotal that covers just its cell, and has that cell's value.
 pub proof fn addresses_read_their_cells(sums: Sums, changes: [Change]) {
   require is_well_formed(sums.axes, changes)
 
   spec cells = cells_named(sums.axes, changes)
   claim every i, change in changes {
     locate(sums.axes, change.address) returns subtotal
-      and grid.covers(sums.axes, subtotal, cells[i])
+      and (every cell: Int { grid.covers(sums.axes, subtotal, cell) == (cell == cells[i]) })
       and sums.subtotals[subtotal] == sums.cells[cells[i]]
   } by {
     subtotal = locate(sums.axes, change.address)

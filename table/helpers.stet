@@ -28,6 +28,13 @@ fn Table.check_locks_and_limits(self, cells: [Int], values: [Int])
     succeeds
   }
 
+  // So setting them keeps the table's own claims.
+  claim if succeeds {
+    every i, cell in cells {
+      @limits_of(cell).allows(values[i]) and if @locked[cell] { values[i] == @sums.cells[cell] }
+    }
+  }
+
   for index, cell in cells {
     if @locked[cell] and values[index] != @sums.cells[cell] { fail LockedCell { index } }
   }

@@ -47,9 +47,13 @@ proof fn only_unlocked_cells_differ(table: Table, cells: [Int], moved: fn(Int) -
 internal proof fn reverting_restores(start: Table, changed: Table, end: Table, list: Changes) {
   require identical(start.sums.axes, changed.sums.axes), identical(start.sums.axes, end.sums.axes)
   require is_difference(start.sums, changed.sums, list.cells)
-  require is_reverted(changed.sums, end.sums, list.cells)
+  require end.has_reverted(list.cells, changed)
   claim identical(start.sums, end.sums)
 
+  undo_list.addresses_read_their_cells(end.sums, list.cells)
+  cells = cells_named(end.sums.axes, list.cells)
+  prove every i, cell in cells { end.sums.cells[cell] == list.cells[i].before }
+  prove every cell, value in end.sums.cells { cells.has(cell) or changed.sums.cells[cell] == value }
   prove every cell, value in end.sums.cells { start.sums.cells[cell] == value }
   prove start.sums.cells == end.sums.cells
   prove start.sums.subtotals == end.sums.subtotals

@@ -53,6 +53,20 @@ spec fn Table.is_reported_by(self, report: Changes, start: Table, written: Int?)
     and is_difference(start.sums, @sums, report.cells)
 }
 
+// Whether each listed cell has gone from its `after` in `start` to its `before`, and no other cell
+// has moved.
+spec fn Table.has_reverted(self, changes: [Change], start: Table) -> Bool {
+  (every change in changes {
+    start.reads(change.address, change.after) and @reads(change.address, change.before)
+  })
+    and every cell, value in start.sums.cells {
+      @sums.cells.get(cell) == value or any change in changes {
+        locate(@sums.axes, change.address) returns subtotal
+          and grid.covers(@sums.axes, subtotal, cell)
+      }
+    }
+}
+
 // Whether `total` succeeds at an address, and gives this value.
 spec fn Table.reads(self, address: [Text], value: Int) -> Bool {
   @total(address) returns total and total == value
