@@ -98,6 +98,8 @@ proof fn filter_finds_all(watched: [Int], count: Int, test: fn(Int) -> Bool) {
 
   all = range_list(0, count)
   prove every n in watched { all[n] == n and all.has(n) }
+
+  // Each list has all that the other has, and both are in order.
   prove every n in watched.filter(test) { all.filter(test).has(n) }
   prove every n in all.filter(test) { watched.filter(test).has(n) }
   same_members_sorted(watched.filter(test), all.filter(test), (a, b) => a < b)
