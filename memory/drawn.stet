@@ -5,7 +5,11 @@ import ./plan { Call, Plan, Shape }
 
 pub const drawn_plans = 300
 
-// Draws a plan that's small enough to be quick. Most are large enough to show above the allowance.
+// A smaller plan would seldom show above the 5 MB that any program may take. With larger ones, it
+// would take too long to carry out all of them on every run of the gate.
+const least_bulk = 2e7
+const most_bulk = 1e8
+
 pub fn draw_plan(seed: Int) -> Plan {
   var rng = random.new(seed)
 
@@ -35,7 +39,7 @@ pub fn draw_plan(seed: Int) -> Plan {
       keeps_description: rng.below(2) == 0,
     }
 
-    if 2e7 <= bulk(plan) <= 1e8 { return plan }
+    if least_bulk <= bulk(plan) <= most_bulk { return plan }
   }
 }
 
@@ -58,14 +62,24 @@ fn draw_shape(edit rng: Rng, axis_count: Size) -> Shape {
 
 fn pick<T: Copy>(edit rng: Rng, choices: [T]) -> T { choices[rng.below(choices.size)] }
 
-// A rough measure of a plan's bytes and its time, which doesn't rely on README.md's.
+// These are round guesses at what things take, in bytes. They only choose which plans are tried, so
+// they needn't be exact, and no plan is judged by them. But changing one draws other plans.
+const bytes_beside_each_name = 100
+const bytes_for_each_table = 200.0
+const bytes_for_each_address = 25.0
+
+// A rough measure of a plan's bytes and its time. It doesn't rely on README.md's sum, so that a
+// mistake there can't keep out the plans that would show it.
 fn bulk(plan: Plan) -> F64 {
-  name = F64(100 + plan.length)
-  names = F64(plan.axes.sum(shape => shape.names() * (shape.counts.size + plan.tables)))
+  name_bytes = F64(bytes_beside_each_name + plan.length)
   addresses = F64(plan.addresses())
-  calls = F64(plan.calls.size * plan.rounds)
-    * F64(if plan.calls.has(:set_limits) { plan.tables } else { 1 })
-  names * name
-    + F64(plan.tables) * (200.0 + addresses * 25.0)
-    + calls * addresses * F64(plan.axes.size + 1) * name
+
+  // A name is copied at each level of groups as it's described, and again into each table.
+  name_copies = F64(plan.axes.sum(shape => shape.names() * (shape.counts.size + plan.tables)))
+  tables = F64(plan.tables) * (bytes_for_each_table + addresses * bytes_for_each_address)
+
+  // Any call may report every address, with a name for each axis and one's worth for the rest.
+  tables_called = if plan.calls.has(:set_limits) { plan.tables } else { 1 }
+  calls = F64(plan.calls.size * plan.rounds) * F64(tables_called)
+  name_copies * name_bytes + tables + calls * addresses * F64(plan.axes.size + 1) * name_bytes
 }

@@ -5,7 +5,16 @@ import ./plan { Plan, Shape }
 // A plan that's known to return this many cells and totals, and to take a third of its sum or more.
 pub data Case { plan: Plan, cells: Size = 0, totals: Size = 0 }
 
-pub fn cases() -> List<Case> {
+// Each case is tried twice: first by a program that drops its names and Members once it has made
+// each axis, and then by one that keeps them all, which README.md's sum has to allow for.
+pub fn known_cases() -> List<Case> {
+  dropping_descriptions = cases()
+  keeping_descriptions =
+    cases().map(case => Case { ..case, plan: Plan { ..case.plan, keeps_description: true } })
+  dropping_descriptions + keeping_descriptions
+}
+
+fn cases() -> List<Case> {
   long = Plan { axes: [Shape { counts: [1200, 1000] }] }
   months_by_products: List<Shape> = [Shape { counts: [4, 3] }, Shape { counts: [40, 25] }]
   lone = Shape { counts: [1] }

@@ -1,11 +1,11 @@
-// Carries out a plan, which is the work whose memory is measured.
+// Carries out a plan, which is the work whose memory is measured. It checks nothing itself, and
+// returns what main.stet needs for that.
 
 import subtotals { Axis, Changes, Member, Table }
-import unix { Process }
 import ./plan { Call, Plan, Shape }
 
 // Makes one axis's members, and names them by counting.
-type Describer {
+pub data Describer {
   length: Size,
   keeps_all: Bool,
   named: Size = 0,
@@ -49,7 +49,7 @@ fn Describer.members(edit self, shape: Shape, level: Int) -> List<Member> {
 }
 
 // The lists of changes that a program holds, and the most that it has held at once.
-type History { lists: List<Changes> = [], held: Counts = Counts {}, most: Counts = Counts {} }
+pub data History { lists: List<Changes> = [], held: Counts = Counts {}, most: Counts = Counts {} }
 pub data Counts { lists: Size = 0, cells: Size = 0, totals: Size = 0 }
 
 fn History.keep(edit self, take changes: Changes) {
@@ -60,63 +60,70 @@ fn History.keep(edit self, take changes: Changes) {
   if @held.cells + @held.totals >= @most.cells + @most.totals { @most = @held }
 }
 
-fn make_call(call: Call, axes: [Axis], plan: Plan, edit tables: [Table], edit history: History) {
-  everything = axes.map(axis => axis.name)
-  match call {
-    :write_evenly(total) => history.keep(tables[0].write(everything, total, :evenly))
-    :add_one(spread) =>
-      history.keep(tables[0].write(everything, tables[0].total(everything) + 1, spread))
-    :fill(lowest) => {
-      count = tables[0].cells(everything).size
-      tables[0].fill(everything, List.filled_by(count, at => lowest + (at * 7919 + 999) % 1000))
-    }
-    :undo_the_latest => if history.lists.last() is some(latest) {
-      changes = tables[0].undo(latest) catch subtotals.StaleChange(_) { return }
-      history.keep(changes)
-    }
-    // Going name by name along an axis makes the lists of limits grow by steps.
-    :set_limits => for edit table in tables {
-      var address = copy everything
-      for number in 1..(plan.axes.first()?.names() else 2) {
-        if not address.is_empty() { address[0] = name_of(number, plan.length) }
-        table.set_floor(address, -(1 << 50))
-        table.set_ceiling(address, 1 << 50)
-      }
-    }
-    :read_everything => {
-      (cells, limits) = (tables[0].cells(everything), tables[0].limits(everything))
-      if cells.size != limits.size or cells.sum() > tables[0].reach(everything).highest {
-        panic("the cells don't match their limits")
-      }
-    }
-    :drop_the_lists => history = History { most: history.most }
-  }
+// What came of reading all of a table's cells, their limits and their reach.
+pub data Reading { cell_count: Size, limit_count: Size, sum: i128, highest: i128 }
+
+// All that a program holds as it carries out a plan.
+pub data Run {
+  describers: List<Describer>,
+  axes: List<Axis>,
+  tables: List<Table>,
+  history: History = History {},
+  readings: List<Reading> = [],
 }
 
-pub data Usage { peak: Int, held: Counts }
-
 // Builds a plan, makes its calls and holds on to what they return.
-pub fn carry_out(plan: Plan) -> Usage {
+pub fn carry_out(plan: Plan) -> Run {
   var describers = List.filled(plan.axes.size, Describer {
     length: plan.length,
     keeps_all: plan.keeps_description,
   })
 
   axes = List.filled_by(plan.axes.size, at => describers[at].axis(plan.axes[at]))
-  var tables = List.filled_by(plan.tables, _ => Table.new(axes))
-  var history = History {}
+  var run = Run { tables: List.filled_by(plan.tables, _ => Table.new(axes)), describers, axes }
   for _ in 0..plan.rounds {
-    for call in plan.calls { make_call(call, axes, plan, edit tables, edit history) }
+    for call in plan.calls { run.make_call(call, plan) }
   }
 
-  :ok(_, _, peak) = Process.resource_usage() else panic("the peak can't be read")
+  run
+}
 
-  // Reading these now keeps the compiler from freeing them any earlier.
-  if describers.sum(each => each.named) != plan.axes.sum(shape => shape.names())
-      or tables.any(table => table.is_locked(axes.map(axis => axis.name)))
-      or history.lists.sum(list => list.cells.size) != history.held.cells {
-    panic("the plan wasn't carried out as it was described")
+fn Run.make_call(edit self, call: Call, plan: Plan) {
+  everything = @axes.map(axis => axis.name)
+  match call {
+    :write_evenly(total) => @history.keep(@tables[0].write(everything, total, :evenly))
+    :add_one(spread) =>
+      @history.keep(@tables[0].write(everything, @tables[0].total(everything) + 1, spread))
+    :fill(lowest) => {
+      count = @tables[0].cells(everything).size
+      @tables[0].fill(everything, List.filled_by(count, at => lowest + (at * 7919 + 999) % 1000))
+    }
+    :undo_the_latest => if @history.lists.last() is some(latest) {
+      changes = @tables[0].undo(latest) catch subtotals.StaleChange(_) { return }
+      @history.keep(changes)
+    }
+    :set_limits => for edit table in @tables { set_limits(edit table, everything, plan) }
+    :read_everything => @readings.push(read_all(@tables[0], everything))
+    :drop_the_lists => @history = History { most: @history.most }
   }
+}
 
-  Usage { peak, held: history.most }
+// Going name by name along an axis makes the lists of limits grow by steps.
+fn set_limits(edit table: Table, everything: [Text], plan: Plan) {
+  var address = copy everything
+  for number in 1..(plan.axes.first()?.names() else 2) {
+    if not address.is_empty() { address[0] = name_of(number, plan.length) }
+    table.set_floor(address, -(1 << 50))
+    table.set_ceiling(address, 1 << 50)
+  }
+}
+
+fn read_all(table: Table, everything: [Text]) -> Reading {
+  (cells, limits) = (table.cells(everything), table.limits(everything))
+  Reading {
+    cell_count: cells.size,
+    limit_count: limits.size,
+    sum: cells.sum(value => i128(value)),
+    highest: table.reach(everything).highest,
+  }
 }
