@@ -1,17 +1,24 @@
 # subtotals
-A Stet package for a table of integers whose axes are grouped into hierarchies, such as months
+This Stet package is for programs in which people plan with numbers, such as budgets and sales
+forecasts. It keeps a table of integers whose axes are grouped into hierarchies, such as months
 inside quarters and products inside ranges. You can read a total at any level, or type over it and
 have the difference spread down to its unlocked cells, within any floors and ceilings that you set.
 A write can be undone.
 
-Add it to your project, where DIR is this folder:
+## Getting started
+Add the package to your project, where DIR is this folder. If you have no project yet,
+`stet new NAME tool empty` makes one, and these commands go in its folder.
 
     stet add DIR planning/subtotals
 
+This program makes a plan of two teas over six months, raises one quarter's total, and then undoes
+that. Save it as src/main.stet, and run it with `stet run src/main.stet`.
+
 ```stet
-import planning/subtotals { Axis, Member, Table }
+import planning/subtotals { Axis, Changes, Member, Table }
 
 fn main() {
+  // An axis's own name stands for all of it, so "Half" is all six months.
   months = Axis.new("Half", [
     Member.group_of("Q1", ["Jan", "Feb", "Mar"]),
     Member.group_of("Q2", ["Apr", "May", "Jun"]),
@@ -19,33 +26,46 @@ fn main() {
 
   teas = Axis.new("Tea", [Member.position("Green"), Member.position("Black")])
   var plan = Table.new([months, teas])
-  plan.fill(["Q1", "Tea"], [10, 20, 10, 30, 10, 20])
-  plan.lock(["Jan", "Tea"])
 
+  // Each month gets a value for Green, and then one for Black. Q2's cells stay at 0.
+  plan.fill(["Jan", "Tea"], [10, 20])
+  plan.fill(["Feb", "Tea"], [10, 30])
+  plan.fill(["Mar", "Tea"], [10, 20])
+
+  // Raise Green's total for Q1 from 30 to 35. January is locked, so the other two share the 5.
+  plan.lock(["Jan", "Tea"])
   changes = plan.write(["Q1", "Green"], 35, :in_proportion)
+  print_cells(changes)
+  Console.print("{plan.total(["Half", "Tea"])} in all")
+
+  // To undo a write, hand back what it returned. The undo returns what it changed in turn.
+  undone = plan.undo(changes)
+  print_cells(undone)
+  Console.print("{plan.total(["Half", "Tea"])} once that's undone")
+}
+
+fn print_cells(changes: Changes) {
   for change in changes.cells {
     Console.print("{change.address.join(" ")}: {change.before} to {change.after}")
   }
-
-  Console.print("{plan.total(["Half", "Tea"])} in all")
-
-  _ = plan.undo(changes)
-  Console.print("{plan.total(["Half", "Tea"])} once that's undone")
 }
 ```
 ```text
 Feb Green: 10 to 13
 Mar Green: 10 to 12
 105 in all
+Feb Green: 13 to 10
+Mar Green: 12 to 10
 100 once that's undone
 ```
+The exact shares are 2.5 each, and the leftover unit goes to February because it comes first.
 demo/main.stet is a longer example, which prints a whole table and handles a refused write.
 
 ## Calls
 An *address* has one name for each axis, in the table's order. That may be a position, a group, or
-the axis's own name, which stands for all of it. A call that fails changes nothing, and any call
-that takes an address fails with an `AddressError` if it names nothing, before it checks anything
-else.
+the axis's own name, which stands for all of it. Any call that takes an address checks that first,
+and fails with an `AddressError` that gives its wrong length, or else its first unknown name. A call
+that fails changes nothing.
 
 | Call | What it does |
 |-|-|
@@ -55,8 +75,8 @@ else.
 | `Axis.new(name, members)` | Fails with an `AxisError` if it has no positions, or uses a name twice. |
 | `Table.new(axes)` | Makes a table of unlocked zeros, without limits. Fails with `TooLarge` above 2^48 cells and totals. |
 | `total(address)` | Returns a total, or one cell's value. |
-| `cells(address)` | Returns the cells under it in order of position, with the last axis changing fastest. |
-| `fill(address, values)` | Loads values into those cells, in that order, and returns no list of changes. Fails with `WrongCount`, or else `LockedCell` if one that's locked would change, or else `ValueBeyondLimit` if a value is beyond its cell's limits. |
+| `cells(address)` | Returns the cells under it in order of position, with the last axis changing fastest. So `["Q1", "Tea"]` above gives Jan Green, Jan Black, Feb Green and so on. |
+| `fill(address, values)` | Loads values into those cells, in that order, and returns no list of changes. Fails with `WrongCount` unless there's one for each cell, or else `LockedCell` if one that's locked would change, or else `ValueBeyondLimit` if a value is beyond its cell's limits. |
 | `write(address, total, spread)` | Overwrites a total or a cell, and returns the `cells` and the other `totals` that changed, each with its `address`, `before` and `after`. |
 | `undo(changes)` | Puts back the cells that a write changed, and returns the `cells` and all the `totals` that this changed. See "Undoing a write". |
 | `lock(address)`, `unlock(address)` | Locks or unlocks every cell under it. |
@@ -72,11 +92,13 @@ the order of `cells`, or for an undo in the list that it was given.
 A cell is an `Int`, and may be negative unless you give it a floor. It may equal its limit. Without
 a floor or a ceiling it's limited by that end of an `Int`'s range, and stops there as at any other
 limit. That end is what `Limits.lowest()` and `highest()` then return. A total is an `i128`, so it
-can't overflow.
+can't overflow. A copy of a table has its own cells, locks and limits.
 
-A write's `totals` leave out the one that was written. Changed cells are listed in order of
-position, with the last axis changing fastest. Changed totals are in the same order, with each
-axis's groups after all of its positions, and each group after the groups inside it.
+### The order of changes
+Changed cells are listed in order of position, with the last axis changing fastest. Changed totals
+are in the same order, with each axis's groups after all of its positions, and each group after the
+groups inside it. So the months above come in the order Jan to Jun, Q1, Q2 and then Half. A write's
+`totals` leave out the one that was written.
 
 ## How a write is spread
 `:evenly` gives each unlocked cell the same share of the difference. `:in_proportion` scales them
@@ -249,47 +271,35 @@ to six levels, each cell is under 2,880 totals. Filling them all took 8 s, and w
 total took 12 s and returned 15 million changes.
 
 ## What's proved
-These hold for every input:
-- A group holds the positions that you described, in that order, at any depth, and an axis has just
-  those members. An axis is only refused if it has no positions or uses a name twice, and a table
-  only if it's above the size limit.
-- An address is found if it has one name from each axis, in the table's order. Any other address
-  gets an `AddressError`, which gives its wrong length or its first unknown name.
-- `cells` returns the cells that you described as being under an address, in order of position.
-- Every total is the exact sum of those cells.
-- `fill` sets those cells and no others. At a known address, it's refused just when the number of
-  values is wrong, a locked cell would change, or a value is beyond its cell's limits, checked in
-  that order. For a lock or a limit, it gives the index of the first value at fault.
-- `lock` and `unlock` affect just the cells under their address, and nothing else changes which
-  cells are locked. `is_locked` is true just when they're all locked. A locked cell never changes.
-- No cell is ever below its floor or above its ceiling.
-- Setting or clearing a limit replaces just that limit, on just the cells under its address, and
-  moves no cell. Nothing else changes a limit, and `limits` reads them back. Given a known address,
-  a new limit is refused just when a cell is already beyond it, with the index of the first.
-- `reach` adds up the locked cells' values and the others' floors, or their ceilings. No total
-  outside it can be written. Every total within it can be written evenly, and in proportion too
-  unless the unlocked cells differ in sign.
-- A written total reads back exactly, and only the unlocked cells under it have moved.
-- A write is shared evenly or in proportion, as "How a write is spread" describes. Each cell that
-  doesn't stop at a limit is less than a unit from its exact share of what's left. Leftover units go
-  to the largest remainders, or in a tie to the earlier position.
-- A cell stops at its limit just when its exact share would take it past. The exception is a write
-  in proportion over unlocked cells that differ in sign, which stops no cell, and is refused if a
-  rounded share would break a limit.
-- In proportion, cells at zero get nothing unless all the others stop, and then share the rest
-  evenly.
-- A write to a known address is only refused as the table of refusals says, and the reason that it
-  gives is the first that applies.
-- A write or an undo returns exactly the cells and totals that changed, once each, with the right
-  address, `before` and `after`. A write leaves out the total that was written.
-- Undoing a write that was just made succeeds, and puts every cell and total back exactly. So does
-  undoing an undo that was just made. Those two are in proved.stet.
-- An undo takes each listed cell from its `after` to its `before`, and moves no other cell.
-- An undo is refused just when its table of failures says. It gives the first failure that applies,
-  the index of the first entry at fault and, for a malformed one, the right `flaw`.
-- A call that fails changes nothing.
-- No call panics or runs forever.
+The compiler proves these for every table and every input.
 
+**The table always adds up.** Every total is the exact sum of the cells that you described as being
+under it, at any depth of groups. A locked cell never changes, and no cell is ever beyond its floor
+or its ceiling.
+
+**Each call does what the table of calls says.** A fill, a lock or a limit affects just the cells
+under its address. Only `lock` and `unlock` change which cells are locked. Only setting or clearing
+a limit changes that limit, and doing so moves no cell.
+
+**A write is exact and fair.** The total reads back exactly, and only the unlocked cells under it
+have moved. They stop at their limits and share the rest as "How a write is spread" describes, down
+to which of them get the leftover units. Every total within an address's `reach` can be written,
+apart from the exception given there, and none outside it can.
+
+**An undo puts things back.** It takes each listed cell from its `after` to its `before`, and moves
+no other. Undoing a write or an undo that was just made always succeeds, and restores the whole
+table.
+
+**Every change is reported.** A write or an undo returns just the cells and totals that changed,
+once each, with the right address and values, except that a write leaves out the total written.
+
+**A call fails just when this page says.** It gives the first failure that applies, with the right
+`index` or `flaw`, and changes nothing. No call panics or runs forever.
+
+The claims behind these are in subtotals.stet, src/axis.stet and proved.stet. In your own project,
+`stet prove deps` proves them again.
+
+### What the proofs leave out
 An undo protects later work only by checking that each listed cell still holds its `after`. It can't
 tell that a cell was changed and then changed back, or that the list came from another table.
 
@@ -302,15 +312,15 @@ program that imports the package doesn't inherit that proof, so it can't say `mu
 file that calls a table. It can say `must only panic explicitly`.
 
 ## What's only tested
-- That the lists of changes are in the order that "Calls" gives.
-- The wording of each failure.
-- That a plan of 1.2 million cells works, with limits and without, and that its writes can be
-  undone. test/large_plan.stet prints its times, and sets no limit on them.
-- The sum under "Memory". test/memory.sh reads it from this page, and compares it with the real peak
-  of large plans like those above, and of 300 that it draws with all kinds of shapes and calls.
-- That this page's examples print what it shows. test/readme.sh runs them.
-- That a table without limits stores nothing for them.
+- Tests check that changes are listed as "The order of changes" says, and the wording of each
+  failure. They also check that a table without limits stores nothing for them.
+- test/large_plan.stet checks that a plan of 1.2 million cells works, with limits and without, and
+  that its writes can be undone. It prints its times, and sets no limit on them.
+- test/memory.sh reads the sum under "Memory" from this page. It compares that with the real peak of
+  large plans like those above, and of 300 that it draws with all kinds of shapes and calls.
+- test/readme.sh runs this page's examples, and checks that they print what it shows.
 
-tests/against_model.tests also compares a table with a plain list of cells, on generated hierarchies and
-calls, with values and limits up to both ends of an `Int`'s range. It stops cells a round at a time,
-as "How a write is spread" describes. It undoes earlier writes too, and lists that it has damaged.
+tests/against_model.tests also compares a table with a plain list of cells, on generated hierarchies
+and calls, with values and limits up to both ends of an `Int`'s range. That model stops cells a
+round at a time, as "How a write is spread" describes. The test undoes earlier writes too, and lists
+that it has damaged.
