@@ -296,8 +296,8 @@ once each, with the right address and values, except that a write leaves out the
 **A call fails just when this page says.** It gives the first failure that applies, with the right
 `index` or `flaw`, and changes nothing. No call panics or runs forever.
 
-The claims behind these are in subtotals.stet, src/axis.stet and proved.stet. In your own project,
-`stet prove deps` proves them again.
+Most of the claims behind these are on the calls in subtotals.stet, and those about undoing a write
+that was just made are in proved.stet. In your own project, `stet prove deps` proves them all again.
 
 ### What the proofs leave out
 An undo protects later work only by checking that each listed cell still holds its `after`. It can't
